@@ -1,0 +1,26 @@
+# Notes
+
+## Open questions
+- **What is "waiting for a core" when a family has several processes?** If one runs or sleeps while
+  its sibling waits, load reorders them, which can change their peak memory and so their verdict.
+  So a family gets all the cores that it needs or none, and while it has none its clock stops,
+  sleeps included. The price is that a core can idle while a wide family waits for more.
+- **Does waiting behind your own processes count?** It does here. The family is running then, and a
+  candidate could otherwise stop the clock by spawning.
+- **Is using exactly the limit a crossing?** Not here. It takes one microsecond, page, process or
+  byte more.
+- **Does a submission end with its first process?** Not here. It ends with its last, so a forgotten
+  background process runs into a limit.
+- **What if the machine is short of memory?** A submission doesn't start until its whole memory
+  limit can be set aside, so it's never stopped for memory that another took. That wait isn't counted.
+
+## Rules that must always hold
+1. Other people's submissions never change my verdict or anything that I'm charged.
+2. Time that I spend waiting for a core never counts against my elapsed limit.
+3. I'm stopped only if I cross a limit, and I'm told the first one, with the numbers that show it.
+4. Nobody escapes a limit by spawning: every descendant counts, even one that has exited.
+5. Once a family is frozen, it does nothing more and is charged nothing more.
+6. After cleanup, a family has no processes, no pages and no timers.
+7. Checking a limit takes the same time however large the family is.
+
+## Other rules
