@@ -1,0 +1,33 @@
+// One line of a script, split into words, and the mistakes that can be found in it.
+import ./units { Amount, Positive, Unit, max_amount }
+
+pub data Mistake { line: Size, message: Text }
+
+pub data Line { number: Size, words: List<Str> }
+
+pub fn Line.new(number: Size, text: Str) -> Line {
+  (before_comment, _) = text.cut('#')
+  Line { number, words: before_comment.words().list() }
+}
+
+pub fn Line.mistake(self, take message: Text) -> Mistake { Mistake { line: @number, message } }
+
+pub fn Line.amount(self, word: Str, unit: Unit) -> Amount {
+  unit.parse(word) else fail @mistake(
+    "expected {unit.example}, up to {unit.format(max_amount)}, but found '{word}'"
+  )
+}
+
+pub fn Line.positive(self, word: Str, unit: Unit) -> Positive {
+  Positive.of(@amount(word, unit)) else fail @mistake("expected more than zero, but found '{word}'")
+}
+
+const name_chars = ascii_set_where(c => c is 'a'..='z' | 'A'..='Z' | '0'..='9' | '_' | '-' | '.')
+
+pub fn Line.name(self, word: Str) -> Text {
+  if word.skip(0, name_chars) < word.size {
+    fail @mistake("a name can only have ASCII letters, digits, '_', '-' and '.', unlike '{word}'")
+  }
+
+  word
+}
