@@ -31,3 +31,16 @@ pub fn Line.name(self, word: Str) -> Text {
 
   word
 }
+
+// Reads the words from `start` on as KEY=VALUE.
+pub fn Line.settings(self, start: Size) -> List<(Str, Str)> {
+  var settings = List<(Str, Str)>(), keys = Set<Text>()
+  for word in @words[start..] {
+    (key, some(value)) = word.cut('=') else fail @mistake("expected KEY=VALUE, but found '{word}'")
+    if keys.has(key) { fail @mistake("'{key}' is given twice") }
+    keys.add(key)
+    settings.push((key, value))
+  }
+
+  settings
+}
