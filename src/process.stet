@@ -1,0 +1,60 @@
+// One simulated process, and its place in its program.
+import ./code { Action, Code, ProgramId }
+
+// Each family numbers its processes from 1, and never reuses a number.
+pub type Pid = Size
+
+// Slots are reused, so the pid tells a process from a later one in the same slot.
+pub data Handle { pid: Pid, slot: Size }
+
+pub type State = ready | running | sleeping | waiting
+
+pub data Process {
+  pid: Pid,
+  parent: Handle?,
+  program: ProgramId,
+  state: State = :ready,
+  live_children: Size = 0,
+  next_instruction: Size = 0,
+  repeats_left: List<Size> = [],  // One count for each `repeat` that the process is inside.
+  action: Action = :exit,
+  line: Size = 0,
+
+  // These three times are as they will be when the process's timer fires.
+  work_left: Size = 0,
+  turn_left: Size = 0,
+  cpu: Size = 0,
+}
+
+// Moves on to the program's next action.
+pub fn Process.fetch(edit self, code: Code) {
+  instructions = code.programs[@program].instructions
+  loop {
+    instruction = instructions[@next_instruction]
+    @next_instruction += 1
+    match instruction {
+      :act(action, line) => {
+        @action = action
+        @line = line
+        @work_left = action.cost()
+        return
+      }
+      :begin_repeat(times) => @repeats_left.push(times)
+      :end_repeat(top) => {
+        edit left = @repeats_left[@repeats_left.size - 1]
+        left -= 1
+        if left > 0 { @next_instruction = top } else { @repeats_left.pop() }
+      }
+      :jump(top) => @next_instruction = top
+    }
+  }
+}
+
+// Books the processor until the action or the turn is over, and returns how long that is.
+pub fn Process.book_run(edit self) -> Size {
+  span = min(@work_left, @turn_left)
+  @work_left -= span
+  @turn_left -= span
+  @cpu += span
+  span
+}
