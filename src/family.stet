@@ -1,0 +1,194 @@
+// A submission's first process and all of its descendants, with a clock of their own.
+//
+// This module is what makes verdicts fair. A family says how many cores it needs and for how long,
+// and the host calls `step` once it has provided that. Nothing about the host's clock or its load
+// is ever passed in, so neither can change what a family does or what it's charged.
+import cost
+import ./code { Action, Code, ProgramId }
+import ./meter { Meter, Resource }
+import ./process { Handle, Pid, Process }
+import ./process_table { ProcessTable }
+import ./script { Allowance }
+import ./units { Positive, page_bytes }
+
+// Ends a process's run or its sleep, at a time on the family's clock.
+type Timer { due: Size, process: Handle }
+
+fn fires_before(a: Timer, b: Timer) -> Bool { (a.due, a.process.pid) < (b.due, b.process.pid) }
+
+// An action, the process that took it, and its line in the script.
+pub data Call { pid: Pid, action: Action, line: Size }
+
+pub data History {
+  started: Size = 0,
+  exited: Size = 0,
+  exited_cpu: Size = 0,  // The part of the family's processor time that those processes used.
+  refused_call: Call? = none,
+}
+
+pub type Family {
+  pub readonly meter: Meter,
+  pub readonly history: History = History {},
+  max_cores: Positive,
+  slice: Positive,
+  processes: ProcessTable,
+  ready: Deque<Handle> = Deque(),
+  timers: Heap<Timer> = Heap(),
+  running: Size = 0,
+}
+
+pub fn Family.new(code: Code, program: ProgramId, allowance: Allowance, slice: Positive) -> Family {
+  var family = Family {
+    meter: Meter(allowance.limits),
+    max_cores: allowance.cores,
+    slice,
+    processes: ProcessTable(),
+  }
+
+  if family.meter.request(:processes, 1) {
+    family.start_process(code, program, none)
+    family.dispatch()
+  }
+
+  family
+}
+
+// Crossing a limit is itself the freeze, so there's no gap in which a process could still spawn.
+pub fn Family.is_frozen(self) -> Bool { @meter.breach is not none }
+
+pub fn Family.is_gone(self) -> Bool { @processes.count == 0 }
+
+// What a family needs before its next step: this many cores, for this many microseconds.
+pub data Demand { cores: Size, span: Size }
+
+pub fn Family.demand(self) -> Demand {
+  require not @is_frozen(), not @is_gone()
+  claim cost.steps() == 0
+
+  timer = @timers.peek() else panic("a live family has a process that's running or asleep")
+  Demand { cores: @running, span: min(timer.due - @now(), @meter.time_to_breach(@running)) }
+}
+
+fn Family.now(self) -> Size { @meter.used.elapsed }
+
+// Charges for the family's demand, and then carries out whatever has come due.
+pub fn Family.step(edit self, code: Code, observe: fn(Call)) {
+  require not @is_frozen(), not @is_gone()
+
+  demand = @demand()
+  @meter.charge_time(demand.span, demand.cores)
+  while not @is_frozen() {
+    timer = @timers.peek() else break
+    if timer.due > @now() { break }
+
+    @timers.pop(fires_before)
+    @fire(code, timer.process, observe)
+    @dispatch()
+  }
+}
+
+fn Family.fire(edit self, code: Code, handle: Handle, observe: fn(Call)) {
+  process = @processes.at(handle)
+  match process.state {
+    :sleeping => @make_ready(handle)
+    :running if process.work_left > 0 => {
+      @running -= 1
+      @make_ready(handle)
+    }
+    :running => {
+      call = Call { pid: handle.pid, action: process.action, line: process.line }
+      observe(call)
+      if @request(call.action) {
+        @perform(code, handle, call.action)
+      } else {
+        @history.refused_call = call
+      }
+    }
+    :ready | :waiting => panic("only a running or sleeping process has a timer")
+  }
+}
+
+// Asks the meter for what the family would have after this action.
+fn Family.request(edit self, action: Action) -> Bool {
+  claim cost.steps() == 0
+
+  match action {
+    :allocate(pages) => @meter.request(:memory, (@processes.pages + pages) * page_bytes)
+    :print(bytes) => @meter.request(:output, @meter.used.output + bytes)
+    :spawn(_) => @meter.request(:processes, @processes.count + 1)
+    :compute(_) | :sleep(_) | :free | :wait | :exit => true
+  }
+}
+
+fn Family.perform(edit self, code: Code, handle: Handle, action: Action) {
+  if action is not :exit { @processes.at(handle).fetch(code) }
+
+  match action {
+    :compute(_) | :print(_) => {}
+    :allocate(pages) => @processes.add_pages(handle, pages)
+    :free => @processes.free_pages(handle)
+    :spawn(program) => @start_process(code, program, handle)
+    :sleep(span) => return @sleep(handle, span)
+    :wait => if @processes.at(handle).live_children > 0 { return @wait(handle) }
+    :exit => return @exit(handle)
+  }
+
+  @run(handle)
+}
+
+fn Family.start_process(edit self, code: Code, program: ProgramId, parent: Handle?) {
+  @history.started += 1
+  var process = Process { pid: @history.started, parent, program }
+  process.fetch(code)
+  @ready.push_back(@processes.insert(process))
+  if parent is some(handle) { @processes.at(handle).live_children += 1 }
+}
+
+fn Family.sleep(edit self, handle: Handle, span: Size) {
+  @running -= 1
+  @processes.at(handle).state = :sleeping
+  @set_timer(handle, span)
+}
+
+fn Family.wait(edit self, handle: Handle) {
+  @running -= 1
+  @processes.at(handle).state = :waiting
+}
+
+// Orphans need no new parent. They stay in the family, and so does their usage.
+fn Family.exit(edit self, handle: Handle) {
+  Process { parent, cpu, .. } = @processes.at(handle)
+  @running -= 1
+  @history.exited += 1
+  @history.exited_cpu += cpu
+  @processes.remove(handle)
+
+  if parent is some(waiter) and @processes.is_alive(waiter) {
+    edit process = @processes.at(waiter)
+    process.live_children -= 1
+    if process.state is :waiting and process.live_children == 0 { @make_ready(waiter) }
+  }
+}
+
+fn Family.make_ready(edit self, handle: Handle) {
+  @processes.at(handle).state = :ready
+  @ready.push_back(handle)
+}
+
+// Gives the family's unused cores to its processes, in the order that they became ready.
+fn Family.dispatch(edit self) {
+  while @running < @max_cores {
+    handle = @ready.pop_front() else return
+    edit process = @processes.at(handle)
+    process.state = :running
+    process.turn_left = @slice
+    @running += 1
+    @run(handle)
+  }
+}
+
+fn Family.run(edit self, handle: Handle) { @set_timer(handle, @processes.at(handle).book_run()) }
+
+fn Family.set_timer(edit self, process: Handle, span: Size) {
+  @timers.push(Timer { due: @now() + span, process }, fires_before)
+}

@@ -1,0 +1,80 @@
+import ./meter { Amounts, Breach }
+import ./script
+
+// Starts the program `main`, which may spawn `child`. Their lines are separated by semicolons.
+fn start(settings: Str, main: Str, child: Str) -> (Family, Code) {
+  text = "submit a main {settings}; program main; {main}; end; program child; {child}; end"
+  parsed = script.parse(text.replace(";", "\n"))
+  submission = parsed.submissions[0]
+  (Family(parsed.code, submission.program, submission.allowance, 1000), parsed.code)
+}
+
+// Steps a family until it's frozen or gone.
+fn run_family(settings: Str, main: Str, child: Str = "") -> Family {
+  var (family, code) = start(settings, main, child)
+  while not family.is_frozen() and not family.is_gone() {
+    family.step(code, _ => {})
+  }
+
+  family
+}
+
+test "each kernel call costs a microsecond, and a sleep only adds elapsed time" {
+  family = run_family("", "compute 5ms; allocate 8KiB; print 10B; sleep 1s; free")
+  expect family.is_gone() and not family.is_frozen()
+  expect family.meter.used
+    == Amounts { cpu: 5004, elapsed: 1_005_004, memory: 8192, processes: 1, output: 10 }
+}
+
+test "a family may use exactly what it's allowed" {
+  limits = "cpu=12us elapsed=12us memory=4KiB processes=1 output=1B"
+  expect not run_family(limits, "allocate 4KiB; print 1B; compute 10us").is_frozen()
+}
+
+test "children that have exited still count" {
+  family = run_family("cpu=10ms", "forever; spawn child; wait; end", "compute 3ms")
+  expect family.meter.breach == Breach { resource: :cpu, reached: 10_001 }
+  expect family.history == History { started: 5, exited: 3, exited_cpu: 9000 }
+}
+
+test "a chain of orphans can't hide its output" {
+  family = run_family("output=25B", "spawn child", "print 10B; spawn child")
+  expect family.meter.breach == Breach { resource: :output, reached: 30 }
+  expect family.history.refused_call == Call { pid: 4, action: :print(10), line: 6 }
+}
+
+test "a process that's left behind keeps the clock running" {
+  family = run_family("elapsed=1s", "spawn child", "sleep 3600s")
+  expect family.meter.breach == Breach { resource: :elapsed, reached: 1_000_001 }
+}
+
+test "memory is totaled over the processes that hold it at once" {
+  child = "allocate 8KiB; sleep 1ms"
+  expect not run_family("memory=12KiB", "spawn child; wait; spawn child", child).is_frozen()
+  expect run_family("memory=12KiB", "spawn child; spawn child", child).meter.breach
+    == Breach { resource: :memory, reached: 16 << 10 }
+}
+
+test "more cores shorten the elapsed time, and not the processor time" {
+  (cores, elapsed) = each((1, 20_002), (2, 10_002))
+  used = run_family("cores={cores}", "spawn child; spawn child", "compute 10ms").meter.used
+  expect used.cpu == 20_002 and used.elapsed == elapsed
+}
+
+test "an orphan's exit doesn't wake the process that took its parent's slot" {
+  orphan_maker = "spawn short; end; program short; sleep 2ms; end"
+  waiter = "program waiter; spawn long; wait; sleep 1s; end; program long; sleep 1s"
+  family = run_family("", "spawn child; wait; spawn waiter; wait", "{orphan_maker}; {waiter}")
+  expect family.meter.used.elapsed == 2_000_010
+}
+
+test "time that runs out during a call comes before the call's own limit" {
+  expect run_family("cpu=0s output=0B", "print 1B").meter.breach?.resource == :cpu
+  expect run_family("cpu=1us output=0B", "print 1B").meter.breach?.resource == :output
+}
+
+test "a freeze stops the calls that were due in the same microsecond" {
+  family = run_family("cores=2 memory=0B", "spawn child; allocate 1B", "print 1B")
+  expect family.meter.breach?.resource == :memory
+  expect family.meter.used.output == 0
+}
