@@ -35,6 +35,7 @@ pub type Family {
   ready: Deque<Handle> = Deque(),
   timers: Heap<Timer> = Heap(),
   running: Size = 0,
+  next_slot_to_reap: Size = 0,
 }
 
 pub fn Family.new(code: Code, program: ProgramId, allowance: Allowance, slice: Positive) -> Family {
@@ -191,4 +192,27 @@ fn Family.run(edit self, handle: Handle) { @set_timer(handle, @processes.at(hand
 
 fn Family.set_timer(edit self, process: Handle, span: Size) {
   @timers.push(Timer { due: @now() + span, process }, fires_before)
+}
+
+// Removes one process of a frozen family, with its pages. The timers all go with the first process,
+// since a frozen family's clock will never reach them.
+pub fn Family.reap(edit self) -> Pid {
+  require @is_frozen(), not @is_gone()
+  claim @processes.count == old @processes.count - 1 and @timers.size == 0
+  claim identical(@meter, old @meter)
+
+  @timers.clear()
+  @ready.clear()
+  @running = 0
+
+  handle = @processes.find_from(@next_slot_to_reap) else panic("a frozen family can't spawn")
+  @processes.remove(handle)
+  @next_slot_to_reap = handle.slot + 1
+  handle.pid
+}
+
+pub data Census { processes: Size, pages: Size, timers: Size }
+
+pub fn Family.census(self) -> Census {
+  Census { processes: @processes.count, pages: @processes.pages, timers: @timers.size }
 }

@@ -78,3 +78,21 @@ test "a freeze stops the calls that were due in the same microsecond" {
   expect family.meter.breach?.resource == :memory
   expect family.meter.used.output == 0
 }
+
+test "a fork bomb is removed a process at a time, free of charge, until nothing is left" {
+  var family =
+    run_family("processes=50 cores=3", "allocate 8KiB; forever; spawn main; sleep 5us; end")
+  used = family.meter.used
+  expect family.census().pages > 0 and family.census().timers > 0
+
+  var reaped = List<Pid>()
+  while not family.is_gone() { reaped.push(family.reap()) }
+  expect reaped == List.filled_by(50, index => Size(index + 1))
+  expect family.census() == Census { processes: 0, pages: 0, timers: 0 }
+  expect family.meter.used == used
+}
+
+test "a family that ends by itself leaves nothing, even if it never frees its pages" {
+  family = run_family("", "allocate 1MiB; spawn child", "allocate 1MiB; sleep 1ms")
+  expect family.census() == Census { processes: 0, pages: 0, timers: 0 }
+}
