@@ -1,0 +1,67 @@
+import ./script { parse }
+
+// Runs a script whose lines are separated by semicolons.
+fn run_lines(lines: Str) -> List<Outcome> {
+  run(parse(lines.replace(";", "\n")), (_, _, _) => {})
+}
+
+test "a crowd delays a submission far past its elapsed limit, and it still passes" {
+  alone = "machine cores=1; program work; compute 30ms; end; submit a work cpu=30ms elapsed=30ms"
+  crowd = List.filled_by(9, index => "submit hog{index} work").join(";")
+  quiet = run_lines(alone)[0]
+  busy = run_lines("{alone}; {crowd}")[0]
+  expect busy.meter == quiet.meter and busy.meter.breach is none
+  expect quiet.wall == 30_000 and quiet.delays == Delays {}
+  expect busy.wall == 210_000 and busy.delays == Delays { core_wait: 180_000 }
+}
+
+test "a sleeper holds no core" {
+  outcomes = run_lines(
+    "machine cores=1; program nap; sleep 1s; end; submit a nap; submit b nap; submit c nap at=1ms"
+  )
+
+  expect outcomes.map(outcome => outcome.delays.core_wait) == [0, 1, 0]
+}
+
+test "submissions wait for memory in order of arrival, and aren't charged for it" {
+  outcomes = run_lines(
+    "machine memory=1MiB; limits memory=1MiB; program p; allocate 1MiB; compute 999us; end;"
+      + "submit late p at=2us; submit first p; submit second p at=1us"
+  )
+
+  expect outcomes.map(outcome => outcome.delays.memory_wait) == [1998, 0, 999]
+  expect outcomes.all(
+    outcome => outcome.meter.breach is none and outcome.meter.used.elapsed == 1000
+  )
+}
+
+test "narrow families don't starve a wide one" {
+  outcomes = run_lines(
+    "machine cores=2; program hog; compute 1s; end; program half; compute 5ms; end;"
+      + "program wide; spawn half; compute 5ms; end;"
+      + "submit a hog; submit b hog at=5ms; submit c wide at=6ms cores=2"
+  )
+
+  expect outcomes[2].wall == 19_001
+}
+
+test "a runaway is frozen first, and gives up its core while it's removed" {
+  text = "machine cores=1; program bomb; forever; spawn bomb; end; end; limits processes=2;"
+    + "submit a bomb; submit b bomb"
+  var events = List<(Size, Event)>()
+  outcomes = run(parse(text.replace(";", "\n")), (now, id, event) => {
+    if id == 0 { events.push((now, event)) }
+  })
+
+  breach = Breach { resource: :processes, reached: 3 }
+  expect events.last_items(4)
+    == [(2, :frozen(breach)), (12, :reaped(1)), (22, :reaped(2)), (22, :gone)]
+  expect outcomes[0].left == Census { processes: 0, pages: 0, timers: 0 }
+  expect outcomes[1].delays == Delays { core_wait: 2, cleanup: 20 }
+}
+
+test "a run that outlasts the clock fails" {
+  setup = "machine memory=256MiB; limits elapsed=1100000000s; program p; sleep 1100000000s; end"
+  queue = List.filled_by(70, index => "submit s{index} p").join(";")
+  expect run_lines("{setup}; {queue}") fails ClockOverflow {}
+}
