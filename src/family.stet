@@ -67,7 +67,10 @@ pub fn Family.demand(self) -> Demand {
   claim cost.steps() == 0
 
   timer = @timers.peek() else panic("a live family has a process that's running or asleep")
-  Demand { cores: @running, span: min(timer.due - @now(), @meter.time_to_breach(@running)) }
+  span = min(timer.due - @now(), @meter.time_to_breach(@running))
+
+  // An empty program ends at once, and shouldn't queue for a core that it won't use.
+  Demand { cores: if span == 0 { 0 } else { @running }, span }
 }
 
 fn Family.now(self) -> Size { @meter.used.elapsed }

@@ -1,4 +1,6 @@
+import ./model { World }
 import ./script { parse }
+import ./worlds { random_world, script_text }
 
 // Runs a script whose lines are separated by semicolons.
 fn run_lines(lines: Str) -> List<Outcome> {
@@ -21,6 +23,11 @@ test "a sleeper holds no core" {
   )
 
   expect outcomes.map(outcome => outcome.delays.core_wait) == [0, 1, 0]
+}
+
+test "an empty program doesn't wait for a core" {
+  programs = "program hog; compute 1s; end; program empty; end"
+  expect run_lines("machine cores=1; {programs}; submit a hog; submit b empty")[1].wall == 0
 }
 
 test "submissions wait for memory in order of arrival, and aren't charged for it" {
@@ -64,4 +71,55 @@ test "a run that outlasts the clock fails" {
   setup = "machine memory=256MiB; limits elapsed=1100000000s; program p; sleep 1100000000s; end"
   queue = List.filled_by(70, index => "submit s{index} p").join(";")
   expect run_lines("{setup}; {queue}") fails ClockOverflow {}
+}
+
+fn run_world(world: World) -> List<Outcome> { run_lines(script_text(world)) }
+
+fn expect_same(outcome: Outcome, plain: model.Run) {
+  Outcome { meter, history, delays, .. } = outcome
+  expect meter.breach.map(breach => ("{breach.resource.name}", breach.reached)) == plain.crossed
+  expect meter.used.cpu == plain.cpu() and meter.used.elapsed == plain.elapsed
+  expect meter.used.memory == plain.peak_memory and meter.used.processes == plain.peak_processes
+  expect meter.used.output == plain.output()
+  expect history.started == plain.started() and history.exited == plain.started() - plain.alive()
+  expect history.exited_cpu == plain.exited_cpu()
+  expect delays.memory_wait == plain.memory_wait and delays.core_wait == plain.core_wait
+  expect delays.cleanup == plain.cleanup
+  expect outcome.frozen.map(census => (Int(census.processes), census.pages * 4096))
+    == plain.crossed.map(_ => (plain.alive(), plain.memory()))
+  expect outcome.left == Census { processes: 0, pages: 0, timers: 0 }
+}
+
+fn compare_with_model(seed: Int) -> List<Outcome> {
+  world = random_world(seed)
+  outcomes = run_world(world)
+  for id, plain in model.simulate(world) { expect_same(outcomes[id], plain) }
+  outcomes
+}
+
+test "every measurement matches a model that ticks each microsecond" (seed: u32) {
+  _ = compare_with_model(seed)
+}
+
+test "the model is matched on hundreds of cases of each verdict" {
+  var counts = Map<Text, Int>()
+  for seed in 0..3000 {
+    for outcome in compare_with_model(seed) {
+      counts.increment(outcome.meter.breach?.resource.name else "finished")
+    }
+  }
+
+  expect counts.size == 6 and counts.all((_, count) => count >= 200)
+}
+
+test "other submissions never change a verdict or a charge" {
+  for seed in 0..1000 {
+    world = random_world(seed)
+    for id, crowded in run_world(world) {
+      alone = run_world(World { ..world, entries: [world.entries[id]] })[0]
+      expect crowded.meter == alone.meter and crowded.history == alone.history
+      expect crowded.frozen == alone.frozen
+      expect alone.delays.core_wait == 0 and alone.delays.memory_wait == 0
+    }
+  }
 }

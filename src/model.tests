@@ -1,0 +1,258 @@
+// A slow, plain version of the whole simulation, which shares no code with the real one. It ticks
+// once a microsecond, has no timers or running totals, and adds up every process at every check.
+
+pub type Step =
+  | compute(Int)
+  | sleep(Int)
+  | allocate(Int)
+  | free
+  | print(Int)
+  | spawn(Int)
+  | wait
+  | repeat(Int, List<Step>)
+  | forever(List<Step>)
+
+pub data Entry {
+  program: Int,
+  arrival: Int,
+  cores: Int,
+  cpu: Int,
+  elapsed: Int,
+  memory: Int,
+  processes: Int,
+  output: Int,
+}
+
+pub data World {
+  cores: Int,
+  memory: Int,
+  slice: Int,
+  programs: List<List<Step>>,
+  entries: List<Entry>,
+}
+
+type State = ready | running(turn_used: Int) | asleep(until: Int) | waiting | exited
+
+type Process {
+  parent: Int?,
+  steps: List<Step>,
+  state: State = :ready,
+  progress: Int = 0,
+  cpu: Int = 0,
+  memory: Int = 0,
+  output: Int = 0,
+}
+
+type Phase = absent | active | queued | cleaning(until: Int) | gone
+
+pub type Run {
+  entry: Entry,
+  phase: Phase = :absent,
+  held: Int = 0,
+  turn_left: Int = 0,
+  ready: List<Int> = [0],
+  all: List<Process>,
+  pub readonly crossed: (Text, Int)? = none,
+  pub readonly elapsed: Int = 0,
+  pub readonly peak_memory: Int = 0,
+  pub readonly peak_processes: Int = 1,
+  pub readonly memory_wait: Int = 0,
+  pub readonly core_wait: Int = 0,
+  pub readonly cleanup: Int = 0,
+}
+
+pub fn Run.cpu(self) -> Int { @all.sum(process => process.cpu) }
+pub fn Run.output(self) -> Int { @all.sum(process => process.output) }
+pub fn Run.memory(self) -> Int { @all.sum(process => process.memory) }
+pub fn Run.started(self) -> Int { @all.size }
+pub fn Run.alive(self) -> Int { @all.count(process => process.state is not :exited) }
+fn Run.running(self) -> Int { @all.count(process => process.state is :running(_)) }
+
+pub fn Run.exited_cpu(self) -> Int {
+  @all.sum(process => if process.state is :exited { process.cpu } else { 0 })
+}
+
+// Unrolls loops until a plain step comes first.
+fn Process.unroll(edit self) {
+  while @steps.first() is some(step) {
+    @steps = match step {
+      :repeat(0, _) => @steps[1..]
+      :repeat(times, body) => body + [Step.repeat(times - 1, body)] + @steps[1..]
+      :forever(body) => body + @steps
+      else => return
+    }
+  }
+}
+
+fn Process.has_paid(self) -> Bool {
+  step = @steps.first() else return true
+  @progress == if step is :compute(time) { time } else { 1 }
+}
+
+fn Process.is_due(self, elapsed: Int, slice: Int) -> Bool {
+  @state == :asleep(elapsed) or (@state is :running(used) and (used == slice or @has_paid()))
+}
+
+fn Run.wake(edit self, at: Int) {
+  @all[at].state = :ready
+  @ready.push(at)
+}
+
+fn Run.has_children(self, at: Int) -> Bool {
+  @all.any(process => process.parent == at and process.state is not :exited)
+}
+
+fn Run.allows(edit self, name: Str, total: Int, limit: Int) -> Bool {
+  if total > limit { @crossed = (name, total) }
+  total <= limit
+}
+
+fn Run.take_step(edit self, world: World, at: Int) {
+  if @all[at].steps.is_empty() {
+    @all[at].state = :exited
+    @all[at].memory = 0
+    parent = @all[at].parent else return
+    if @all[parent].state is :waiting and not @has_children(parent) { @wake(parent) }
+    return
+  }
+
+  @all[at].progress = 0
+  match @all[at].steps.remove(0) {
+    :compute(_) => {}
+    :sleep(time) => @all[at].state = :asleep(@elapsed + time)
+    :allocate(bytes) => {
+      rounded = bytes.round_up(4096)
+      if @allows("memory", @memory() + rounded, @entry.memory) { @all[at].memory += rounded }
+    }
+    :free => @all[at].memory = 0
+    :print(bytes) => {
+      if @allows("output", @output() + bytes, @entry.output) { @all[at].output += bytes }
+    }
+    :spawn(program) => if @allows("processes", @alive() + 1, @entry.processes) {
+      @ready.push(@all.size)
+      @all.push(Process { parent: at, steps: world.programs[program] })
+    }
+    :wait => if @has_children(at) { @all[at].state = :waiting }
+    :repeat(_, _) | :forever(_) => panic("loops have been unrolled")
+  }
+
+  @peak_memory = max(@peak_memory, @memory())
+  @peak_processes = max(@peak_processes, @alive())
+}
+
+// Does everything that takes no time, oldest process first.
+fn Run.settle(edit self, world: World) {
+  while @crossed is none {
+    for edit process in @all { process.unroll() }
+    while @running() < @entry.cores and not @ready.is_empty() {
+      next = @ready.remove(0)
+      @all[next].state = :running(0)
+    }
+
+    at = @all.find_where(process => process.is_due(@elapsed, world.slice)) else return
+    if @all[at].state is :running(_) and @all[at].has_paid() {
+      @take_step(world, at)
+    } else {
+      @wake(at)
+    }
+  }
+}
+
+fn Run.tick(edit self) {
+  (cpu_before, cores) = (@cpu(), @running())
+  for edit process in @all {
+    :running(used) = process.state else continue
+    process.state = :running(used + 1)
+    process.progress += 1
+    process.cpu += 1
+  }
+
+  // Look at each hundredth of the tick, to see which limit is crossed first.
+  for part in 1..=100 {
+    if cpu_before * 100 + part * cores > @entry.cpu * 100 {
+      @crossed = ("cpu", @cpu())
+    } else if @elapsed * 100 + part > @entry.elapsed * 100 {
+      @crossed = ("elapsed", @elapsed + 1)
+    }
+
+    if @crossed is not none { break }
+  }
+
+  @elapsed += 1
+}
+
+type Host { world: World, runs: List<Run>, queue: List<Int> = [], now: Int = 0 }
+
+fn Host.free_cores(self) -> Int { @world.cores - @runs.sum(run => run.held) }
+
+fn Host.enqueue(edit self, id: Int) {
+  @runs[id].phase = :queued
+  @queue.push(id)
+}
+
+fn Host.admit(edit self) {
+  while @runs.find_min_by(run => (run.phase is not :absent, run.entry.arrival)) is some(id) {
+    reserved = @runs.sum(run => if run.phase is :absent | :gone { 0 } else { run.entry.memory })
+    entry = @runs[id].entry
+    if @runs[id].phase is not :absent or entry.arrival > @now { return }
+    if reserved + entry.memory > @world.memory { return }
+    @runs[id].settle(@world)
+    if @runs[id].alive() == 0 { @runs[id].phase = :gone } else { @enqueue(id) }
+  }
+}
+
+fn Host.grant(edit self) {
+  while @queue.size > 0 and @runs[@queue[0]].running() <= @free_cores() {
+    id = @queue.remove(0)
+    edit run = @runs[id]
+    (run.phase, run.held, run.turn_left) = (:active, run.running(), @world.slice)
+  }
+}
+
+fn Host.tick_active(edit self, id: Int) {
+  @runs[id].held = 0
+  free_cores = @free_cores()
+  edit run = @runs[id]
+  run.tick()
+  run.settle(@world)
+  run.turn_left -= 1
+  if run.crossed is not none {
+    run.phase = :cleaning(@now + 10 * run.alive())
+  } else if run.alive() == 0 {
+    run.phase = :gone
+  } else if run.running() == 0 {
+    run.turn_left = 0
+  } else if run.turn_left > 0 and run.running() <= free_cores {
+    run.held = run.running()
+  } else {
+    @enqueue(id)
+  }
+}
+
+pub fn simulate(world: World) -> List<Run> {
+  runs = world.entries.map(entry => {
+    Run { entry, all: [Process { parent: none, steps: world.programs[entry.program] }] }
+  })
+
+  var host = Host { world, runs }
+  while host.runs.any(run => run.phase is not :gone) {
+    host.admit()
+    host.grant()
+    host.now += 1
+    for id in 0..host.runs.size {
+      edit run = host.runs[id]
+      match run.phase {
+        :absent => if run.entry.arrival < host.now { run.memory_wait += 1 }
+        :queued => run.core_wait += 1
+        :active => host.tick_active(id)
+        :cleaning(until) => {
+          run.cleanup += 1
+          if until == host.now { run.phase = :gone }
+        }
+        :gone => {}
+      }
+    }
+  }
+
+  host.runs
+}
