@@ -5,10 +5,14 @@ import ./host { ClockOverflow }
 import ./line { Mistake }
 import ./report
 import ./script { parse }
+import ./timeline
 
 // Runs a script's submissions on one simulated machine, and explains each verdict. With no SCRIPT,
 // it reads standard input.
-data Options { script: cli.FileOrDash? }
+data Options {
+  script: cli.FileOrDash?,
+  trace: Bool,  // print each kernel event before the verdicts
+}
 
 Options is cli.Cli { script as "SCRIPT" }
 
@@ -17,11 +21,13 @@ type OutputLost { cause: io.Error }
 fn run(options: Options) {
   input = io.reader_or_stdin(options.script?.path())
   script = parse(input.read_all().utf8_lossy())
-  outcomes = host.run(script, (_, _, _) => {})
+  outcomes = host.run(script, (now, id, event) => {
+    if options.trace { Console.print(timeline.line(script, now, id, event)) }
+  })
 
   io.with_stdout(print => {
     for id, outcome in outcomes {
-      if id > 0 { print("\n") }
+      if id > 0 or options.trace { print("\n") }
       print(report.explain(script.submissions[id].name, outcome))
     }
   }) catch cause {

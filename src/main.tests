@@ -40,3 +40,25 @@ test "a reader that goes away ends the tool with 141" with scenarios {
     expect process.wait_for_exit(1m) == 141
   })
 }
+
+test "--trace shows the freeze, and then the removals" with scenarios {
+  script = "program bomb\nspawn bomb\nwait\nend\nsubmit dee bomb processes=2"
+  expected = """
+    0.000000 dee: started
+    0.000000 dee: needs 1 core
+    0.000000 dee: gets 1 core
+    0.000001 dee: process 1 asks to spawn bomb
+    0.000002 dee: process 1 waits for its children
+    0.000003 dee: process 2 asks to spawn bomb
+    0.000003 dee: frozen by the processes limit
+    0.000013 dee: process 1 is removed
+    0.000023 dee: process 2 is removed
+    0.000023 dee: gone
+
+    dee: stopped by the processes limit of 2: process 2 on line 2 would have made the total 3
+    """
+
+  with_tool(() => {
+    expect run_command("--trace", input: script).stdout.starts_with(expected)
+  })
+}
