@@ -4,23 +4,26 @@ import system
 import ./host { ClockOverflow }
 import ./line { Mistake }
 import ./report
-import ./script { parse }
+import ./script { NoSuchSubmission, parse }
 import ./timeline
 
 // Runs a script's submissions on one simulated machine, and explains each verdict. With no SCRIPT,
 // it reads standard input.
 data Options {
   script: cli.FileOrDash?,
-  trace: Bool,  // print each kernel event before the verdicts
+  alone: Text?,  // run just this submission, with the machine to itself
+  trace: Bool,   // print each kernel event before the verdicts
 }
 
-Options is cli.Cli { script as "SCRIPT" }
+Options is cli.Cli { script as "SCRIPT", alone as "--alone NAME" }
 
 type OutputLost { cause: io.Error }
 
 fn run(options: Options) {
   input = io.reader_or_stdin(options.script?.path())
-  script = parse(input.read_all().utf8_lossy())
+  var script = parse(input.read_all().utf8_lossy())
+  if options.alone is some(name) { script.keep_only(name) }
+
   outcomes = host.run(script, (now, id, event) => {
     if options.trace { Console.print(timeline.line(script, now, id, event)) }
   })
@@ -45,6 +48,7 @@ fn main() -> u8 {
     return match failure {
       Mistake(mistake) => complain(1, "line {mistake.line}: {mistake.message}")
       ClockOverflow(_) => complain(1, "the script runs for over 2,000 simulated years")
+      NoSuchSubmission(missing) => complain(2, "there's no submission named '{missing.name}'")
       io.Error(error) => complain(2, "{error}")
       OutputLost(lost) => complain(3, "the output is incomplete: {lost.cause}")
     }

@@ -62,3 +62,24 @@ test "--trace shows the freeze, and then the removals" with scenarios {
     expect run_command("--trace", input: script).stdout.starts_with(expected)
   })
 }
+
+test "--alone gives the same charges, without the waiting" with scenarios {
+  expected = """
+    ana: finished within its limits
+      cpu        900.002ms of 1s
+      elapsed    900.002ms of 1.2s
+      memory     12MiB of 64MiB at the peak
+      processes  1 of 16 at the peak
+      output     80B of 4KiB
+      family     1 started, 1 exited after using 900.002ms of cpu
+      wall       900.002ms = 900.002ms elapsed
+      left       0 processes, 0 pages, 0 timers
+
+    """
+
+  with_tool(() => {
+    expect run_command("interview --alone ana") == CommandResult { stdout: expected }
+    expect run_command("interview --alone zed")
+      == CommandResult { exit_code: 2, stderr: "verdicts: there's no submission named 'zed'\n" }
+  })
+}

@@ -33,6 +33,14 @@ pub type Script {
   pub readonly submissions: List<Submission>,
 }
 
+pub data NoSuchSubmission { name: Text }
+
+pub fn Script.keep_only(edit self, name: Str) {
+  submission = @submissions.first_where(each => each.name == name)
+    else fail NoSuchSubmission { name }
+  @submissions = [submission]
+}
+
 type Parser {
   assembler: Assembler,
   machine: Machine? = none,
