@@ -37,8 +37,22 @@ pub type Family {
   running: Size = 0,
   next_slot_to_reap: Size = 0,
 }
+  claim every pub method {
+    if (old self).is_accounted_for() { @is_accounted_for() }
+  }
+
+pub spec fn Family.is_accounted_for(self) -> Bool { @is_metered() and @spare_timers() <= 0 }
+
+// The meter's peaks cover every live process and page.
+spec fn Family.is_metered(self) -> Bool {
+  @processes.count <= @meter.used.processes and @processes.pages * page_bytes <= @meter.used.memory
+}
+
+spec fn Family.spare_timers(self) -> Int { @timers.size - @processes.running_or_sleeping() }
 
 pub fn Family.new(code: Code, program: ProgramId, allowance: Allowance, slice: Positive) -> Family {
+  claim result.is_accounted_for() and result.meter.limits == allowance.limits
+
   var family = Family {
     meter: Meter(allowance.limits),
     max_cores: allowance.cores,
@@ -78,10 +92,16 @@ fn Family.now(self) -> Size { @meter.used.elapsed }
 // Charges for the family's demand, and then carries out whatever has come due.
 pub fn Family.step(edit self, code: Code, observe: fn(Call)) {
   require not @is_frozen(), not @is_gone()
+  spec owed = (old self).demand()
+  claim @meter.used.cpu == old @meter.used.cpu + owed.span * owed.cores
+  claim @meter.used.elapsed == old @meter.used.elapsed + owed.span
+  claim @meter.limits == old @meter.limits
 
   demand = @demand()
   @meter.charge_time(demand.span, demand.cores)
   while not @is_frozen() {
+    invariant if (old self).is_accounted_for() { @is_accounted_for() }
+
     timer = @timers.peek() else break
     if timer.due > @now() { break }
 
@@ -92,6 +112,11 @@ pub fn Family.step(edit self, code: Code, observe: fn(Call)) {
 }
 
 fn Family.fire(edit self, code: Code, handle: Handle, observe: fn(Call)) {
+  claim @meter.used.cpu == old @meter.used.cpu and @now() == old @now()
+  claim @meter.limits == old @meter.limits
+  claim if (old self).is_metered() { @is_metered() }
+  claim @spare_timers() <= (old self).spare_timers() + 1
+
   process = @processes.at(handle)
   match process.state {
     :sleeping => @make_ready(handle)
@@ -181,9 +206,13 @@ fn Family.make_ready(edit self, handle: Handle) {
 
 // Gives the family's unused cores to its processes, in the order that they became ready.
 fn Family.dispatch(edit self) {
+  claim @processes.count == old @processes.count and @processes.pages == old @processes.pages
+  claim @spare_timers() == (old self).spare_timers()
+
   while @running < @max_cores {
     handle = @ready.pop_front() else return
     edit process = @processes.at(handle)
+    if process.state is not :ready { panic("only a ready process is in the queue") }
     process.state = :running
     process.turn_left = @slice
     @running += 1
@@ -217,5 +246,9 @@ pub fn Family.reap(edit self) -> Pid {
 pub data Census { processes: Size, pages: Size, timers: Size }
 
 pub fn Family.census(self) -> Census {
+  claim if @is_accounted_for() and @is_gone() {
+    result == Census { processes: 0, pages: 0, timers: 0 }
+  }
+
   Census { processes: @processes.count, pages: @processes.pages, timers: @timers.size }
 }

@@ -75,3 +75,9 @@ pub fn ProcessTable.find_from(self, first_slot: Size) -> Handle? {
 
   none
 }
+
+pub spec fn ProcessTable.running_or_sleeping(self) -> Int {
+  claim 0 <= result <= @count
+
+  @slots.count(slot => slot.process is some(process) and process.state is :running | :sleeping)
+}
