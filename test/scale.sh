@@ -1,0 +1,68 @@
+#!/bin/sh
+# Runs the built program on large scripts. If a limit check walked the family, or scheduling walked
+# the submissions, these would take hours.
+set -eu
+
+expect_line() {
+  grep -qxF -- "$1" out || { echo "expected '$1', but got: $(head -n 12 out)"; exit 1; }
+}
+
+# A fork bomb that reaches a million live processes.
+timeout 120 "$PROGRAM" > out <<'END'
+program bomb
+  allocate 4KiB
+  forever
+    spawn bomb
+    sleep 1ms
+  end
+end
+submit dee bomb cpu=60s elapsed=60s processes=1000000 memory=4GiB cores=4
+END
+expect_line '  processes  1000000 of 1000000 at the peak'
+expect_line '  left       0 processes, 0 pages, 0 timers'
+
+# A million generations, each waiting for the next.
+timeout 120 "$PROGRAM" > out <<'END'
+program chain
+  spawn chain
+  wait
+end
+submit cai chain cpu=60s elapsed=60s processes=1000000
+END
+expect_line '  frozen     1,000,000 processes, 0 pages, 0 timers'
+expect_line '  left       0 processes, 0 pages, 0 timers'
+
+# A hundred thousand submissions at once, each using exactly its limits.
+awk 'BEGIN {
+  print "limits cpu=100ms elapsed=100ms memory=4KiB"
+  print "program work\ncompute 100ms\nend"
+  for (i = 0; i < 100000; i++) print "submit s" i " work"
+}' > crowd
+timeout 120 "$PROGRAM" crowd > out
+[ "$(grep -c ': finished within its limits' out)" = 100000 ]
+
+# The largest amounts that a script can give.
+timeout 120 "$PROGRAM" > out <<'END'
+machine cores=1125899906842624 memory=1048576GiB slice=1125899906842624us
+limits cores=1125899906842624 memory=1048576GiB output=1048576GiB
+limits cpu=1125899906842624us elapsed=1125899906842624us processes=1125899906842624
+program spin
+  compute 1125899906842624us
+end
+program wide
+  repeat 1000
+    spawn spin
+  end
+end
+program hoard
+  repeat 1125899906842624
+    allocate 1048576GiB
+    print 1048576GiB
+  end
+end
+submit ben wide
+submit eli hoard
+END
+expect_line 'ben: stopped by the cpu limit of 1125899906.842624s: the total reached 1125899906.8435s'
+expect_line '  memory     1048576GiB of 1048576GiB at the peak'
+expect_line '  output     1048576GiB of 1048576GiB'
