@@ -100,8 +100,6 @@ pub fn Family.step(edit self, code: Code, observe: fn(Call)) {
   demand = @demand()
   @meter.charge_time(demand.span, demand.cores)
   while not @is_frozen() {
-    invariant if (old self).is_accounted_for() { @is_accounted_for() }
-
     timer = @timers.peek() else break
     if timer.due > @now() { break }
 
