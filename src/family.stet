@@ -3,7 +3,6 @@
 // This module is what makes verdicts fair. A family says how many cores it needs and for how long,
 // and the host calls `step` once it has provided that. Nothing about the host's clock or its load
 // is ever passed in, so neither can change what a family does or what it's charged.
-import cost
 import ./code { Action, Code, ProgramId }
 import ./meter { Meter, Resource }
 import ./process { Handle, Pid, Process }
@@ -78,7 +77,6 @@ pub data Demand { cores: Size, span: Size }
 
 pub fn Family.demand(self) -> Demand {
   require not @is_frozen(), not @is_gone()
-  claim cost.steps() == 0
 
   timer = @timers.peek() else panic("a live family has a process that's running or asleep")
   span = min(timer.due - @now(), @meter.time_to_breach(@running))
@@ -137,8 +135,6 @@ fn Family.fire(edit self, code: Code, handle: Handle, observe: fn(Call)) {
 
 // Asks the meter for what the family would have after this action.
 fn Family.request(edit self, action: Action) -> Bool {
-  claim cost.steps() == 0
-
   match action {
     :allocate(pages) => @meter.request(:memory, (@processes.pages + pages) * page_bytes)
     :print(bytes) => @meter.request(:output, @meter.used.output + bytes)

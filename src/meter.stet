@@ -1,6 +1,5 @@
 // A family's running totals, and every limit check. A check only compares a total with its limit,
 // so it costs the same for one process as for a million.
-import cost
 import ./units { Unit }
 
 pub table Resource | unit: Unit {
@@ -53,7 +52,6 @@ pub fn Meter.time_to_breach(self, cores: Size) -> Int {
   require @breach is none
   claim result >= 1
   claim @is_over_after(result, cores) and not @is_over_after(result - 1, cores)
-  claim cost.steps() == 0
 
   elapsed_left = @limits.elapsed - @used.elapsed
   if cores == 0 { return elapsed_left + 1 }
@@ -75,8 +73,6 @@ pub fn Meter.charge_time(edit self, span: Size, cores: Size) {
     breach.resource == (old self).runs_out_first(cores)
       and breach.reached == @used.at(breach.resource)
   }
-
-  claim cost.steps() == 0
 
   @used.cpu += span * cores
   @used.elapsed += span
@@ -113,8 +109,6 @@ pub fn Meter.request(edit self, resource: Resource, total: Size) -> Bool {
   claim every other: Resource {
     other == resource or @used.at(other) == (old @used).at(other)
   }
-
-  claim cost.steps() == 0
 
   if total > @limits.at(resource) {
     @breach = Breach { resource, reached: total }

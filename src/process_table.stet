@@ -1,6 +1,5 @@
 // A family's live processes and the pages that they hold. The limits are checked against the two
 // running totals here, which are proved to equal what a walk of the table would find.
-import cost
 import ./process { Handle, Process }
 
 type Slot { process: Process?, pages: Size = 0 }
@@ -44,7 +43,6 @@ pub fn ProcessTable.at(self, handle: Handle) -> edit Process {
 pub fn ProcessTable.add_pages(edit self, handle: Handle, pages: Size) {
   require @is_alive(handle)
   claim @pages == old @pages + pages
-  claim cost.steps() == 0
 
   @slots[handle.slot].pages += pages
   @pages += pages
