@@ -55,7 +55,10 @@ pub fn Meter.time_to_breach(self, cores: Size) -> Int {
 
   elapsed_left = @limits.elapsed - @used.elapsed
   if cores == 0 { return elapsed_left + 1 }
-  min(elapsed_left, (@limits.cpu - @used.cpu) / cores) + 1
+
+  // One core is the usual case, and a division is the slowest part of an event.
+  cpu_left = @limits.cpu - @used.cpu
+  min(elapsed_left, if cores == 1 { cpu_left } else { cpu_left / cores }) + 1
 }
 
 spec fn Meter.is_over_after(self, span: Int, cores: Int) -> Bool {
