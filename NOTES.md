@@ -24,3 +24,15 @@
 7. Checking a limit takes the same time however large the family is.
 
 ## Other rules
+- Time is counted in whole microseconds, so a family passes its cpu limit by up to one for each core.
+- If cpu and elapsed time run out at the very same moment, the verdict names cpu.
+- A call takes effect after its microsecond is paid for, so running out of time there comes first.
+- A refused call has no effect, even in part. The verdict gives the total that it asked for.
+- At one moment, a family's older processes act first, and submissions go in the script's order.
+- The processes limit counts those alive at once, the first included. An exited one doesn't count.
+- Submissions get memory in order of arrival, and cores in order of asking, for a slice at a time.
+- A family's processes take turns on its cores in the same way, by the family's clock.
+- Removing a frozen process takes 10us of wall time and no core. Memory stays set aside until the last.
+- A script is refused if a submission is allowed more cores or memory than the machine has, a memory
+  limit isn't whole pages, the processes limit is 0, a loop is empty, or a program's amount is 0.
+- An amount can be at most 2^50 microseconds, bytes or times, and a whole run 2^56 microseconds.
