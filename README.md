@@ -77,7 +77,7 @@ put that step off. Each limit check (src/meter.stet) compares a running total wi
 one freezes the family at once, and the host then removes its processes one at a time.
 
 Limit checks take constant time, and finding the next timer takes logarithmic time. A kernel call
-takes about 25 ns to simulate. A fork bomb of a million processes takes 0.4 s and 150 MB, and
+takes about 30 ns to simulate. A fork bomb of a million processes takes 0.4 s and 150 MB, and
 100,000 submissions that each compute for a second take 2 s.
 
 ## What's proved
