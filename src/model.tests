@@ -53,6 +53,8 @@ pub type Run {
   ready: List<Int> = [0],
   all: List<Process>,
   pub readonly crossed: (Text, Int)? = none,
+  // A process's number, and the step that it was refused.
+  pub readonly refused: (Int, Step)? = none,
   pub readonly elapsed: Int = 0,
   pub readonly peak_memory: Int = 0,
   pub readonly peak_processes: Int = 1,
@@ -67,6 +69,11 @@ pub fn Run.memory(self) -> Int { @all.sum(process => process.memory) }
 pub fn Run.started(self) -> Int { @all.size }
 pub fn Run.alive(self) -> Int { @all.count(process => process.state is not :exited) }
 fn Run.running(self) -> Int { @all.count(process => process.state is :running(_)) }
+
+// A process that was refused a call is no longer waiting for anything.
+pub fn Run.timers(self) -> Int {
+  @all.count(process => process.state is :running(_) | :asleep(_)) - Int(@refused is not none)
+}
 
 pub fn Run.exited_cpu(self) -> Int {
   @all.sum(process => if process.state is :exited { process.cpu } else { 0 })
@@ -117,7 +124,8 @@ fn Run.take_step(edit self, world: World, at: Int) {
   }
 
   @all[at].progress = 0
-  match @all[at].steps.remove(0) {
+  step = @all[at].steps.remove(0)
+  match step {
     :compute(_) => {}
     :sleep(time) => @all[at].state = :asleep(@elapsed + time)
     :allocate(bytes) => {
@@ -136,6 +144,7 @@ fn Run.take_step(edit self, world: World, at: Int) {
     :repeat(_, _) | :forever(_) => panic("loops have been unrolled")
   }
 
+  if @crossed is not none { @refused = (at + 1, step) }
   @peak_memory = max(@peak_memory, @memory())
   @peak_processes = max(@peak_processes, @alive())
 }

@@ -54,7 +54,7 @@ pub fn script_text(world: World) -> Text {
 
 fn block_text(steps: [Step]) -> Text { steps.map(step => "{step_text(step)}\n").join("") + "end" }
 
-fn step_text(step: Step) -> Text {
+pub fn step_text(step: Step) -> Text {
   match step {
     :compute(time) => "compute {time}us"
     :sleep(time) => "sleep {time}us"

@@ -1,0 +1,114 @@
+import ./host
+import ./model { Entry, Run }
+import ./script { parse }
+import ./units { Unit }
+import ./worlds { random_world, script_text, step_text }
+
+// Returns the lines of the last submission's report. The script's lines are separated by
+// semicolons.
+fn last_report(lines: Str) -> List<Text> {
+  outcomes = host.run(parse(lines.replace(";", "\n")), (_, _, _) => {})
+  explain("ana", outcomes[outcomes.size - 1]).lines().map(line => copy line)
+}
+
+test "the host is blamed only when the wall time is over the elapsed limit" {
+  busy = "ana: finished within its limits, and only looked slow because the host was busy"
+  plain = "ana: finished within its limits"
+  (limits, expected) = each(
+    ("cpu=1s elapsed=9999us", busy),
+    ("cpu=1s elapsed=10ms", plain),
+    ("cpu=5ms elapsed=1s", plain),
+  )
+
+  report =
+    last_report("machine cores=1; program p; compute 5ms; end; submit a p; submit b p {limits}")
+  expect report[0] == expected
+  expect report.has("  wall       10ms = 5ms elapsed + 5ms waiting for a core")
+}
+
+test "a wait for memory is the host's doing too" {
+  report = last_report(
+    "machine memory=256MiB; program p; compute 5ms; end; submit a p; submit b p elapsed=5ms"
+  )
+
+  expect report[0].ends_with("only looked slow because the host was busy")
+  expect report.has("  wall       10ms = 5ms elapsed + 5ms waiting for memory")
+}
+
+test "slow code on a busy host is stopped, and every part of its wall time is shown" {
+  report = last_report(
+    "machine cores=1 memory=512MiB; program p; compute 5ms; end;"
+      + "submit a p; submit b p; submit c p at=2ms elapsed=1ms"
+  )
+
+  expect report[0] == "ana: stopped by the elapsed limit of 1ms: the total reached 1.001ms"
+  expect report.has(
+    "  wall       9.011ms = 1.001ms elapsed + 3ms waiting for memory + 5ms waiting for a core"
+      + " + 10us cleanup"
+  )
+}
+
+fn time(microseconds: Int) -> Text { Unit.microseconds.format(microseconds) }
+fn size(bytes: Int) -> Text { Unit.bytes.format(bytes) }
+
+fn model_verdict(entry: Entry, run: Run, refused_line: Int) -> Text {
+  (resource, total) = run.crossed else {
+    is_late = run.elapsed + run.memory_wait + run.core_wait > entry.elapsed
+    excuse = if is_late { ", and only looked slow because the host was busy" } else { "" }
+    return "finished within its limits{excuse}"
+  }
+
+  (limit, reached) = match resource {
+    "cpu" => (time(entry.cpu), time(total))
+    "elapsed" => (time(entry.elapsed), time(total))
+    "memory" => (size(entry.memory), size(total))
+    "output" => (size(entry.output), size(total))
+    else => ("{entry.processes}", "{total}")
+  }
+
+  "stopped by the {resource} limit of {limit}: " + match run.refused {
+    some((pid, _)) => "process {pid} on line {refused_line} would have made the total {reached}"
+    none => "the total reached {reached}"
+  }
+}
+
+// Words a report from the model's measurements alone.
+fn model_report(entry: Entry, run: Run, refused_line: Int) -> Text {
+  exited = run.started() - run.alive()
+  wall = run.elapsed + run.memory_wait + run.core_wait + run.cleanup
+  var text = """
+    ana: {model_verdict(entry, run, refused_line)}
+      cpu        {time(run.cpu())} of {time(entry.cpu)}
+      elapsed    {time(run.elapsed)} of {time(entry.elapsed)}
+      memory     {size(run.peak_memory)} of {size(entry.memory)} at the peak
+      processes  {run.peak_processes} of {entry.processes} at the peak
+      output     {size(run.output())} of {size(entry.output)}
+      family     {run.started()} started, {exited} exited after using {time(run.exited_cpu())} of cpu
+      wall       {time(wall)} = {time(run.elapsed)} elapsed
+    """
+
+  if run.memory_wait > 0 { text.add(" + {time(run.memory_wait)} waiting for memory") }
+  if run.core_wait > 0 { text.add(" + {time(run.core_wait)} waiting for a core") }
+  if run.crossed is not none {
+    processes = run.alive().with_noun("process", "processes")
+    pages = (run.memory() / 4096).with_noun("page", "pages")
+    text.add(" + {time(run.cleanup)} cleanup\n")
+    text.add("  frozen     {processes}, {pages}, {run.timers().with_noun("timer", "timers")}")
+  }
+
+  text + "\n  left       0 processes, 0 pages, 0 timers\n"
+}
+
+test "every word of a report matches the model's" {
+  for seed in 0..1000 {
+    world = random_world(seed)
+    text = script_text(world)
+    outcomes = host.run(parse(text), (_, _, _) => {})
+    for id, run in model.simulate(world) {
+      // The model has no line numbers, so look in the script for the step that it refused.
+      line = outcomes[id].history.refused_call?.line else 0
+      if run.refused is some((_, step)) { expect text.lines()[line - 1] == step_text(step) }
+      expect explain("ana", outcomes[id]) == model_report(world.entries[id], run, line)
+    }
+  }
+}
