@@ -79,16 +79,18 @@ pub fn Family.demand(self) -> Demand {
   require not @is_frozen(), not @is_gone()
 
   timer = @timers.peek() else panic("a live family has a process that's running or asleep")
-  span = min(timer.due - @now(), @meter.time_to_breach(@running))
 
-  // An empty program ends at once, and shouldn't queue for a core that it won't use.
-  Demand { cores: if span == 0 { 0 } else { @running }, span }
+  // What's due already takes no time. So an empty program doesn't queue for a core.
+  if timer.due == @now() { return Demand { cores: 0, span: 0 } }
+
+  Demand { cores: @running, span: min(timer.due - @now(), @meter.time_to_breach(@running)) }
 }
 
 fn Family.now(self) -> Size { @meter.used.elapsed }
 
-// Charges for the family's demand, and then carries out whatever has come due.
-pub fn Family.step(edit self, code: Code, observe: fn(Call)) {
+// Charges for the family's demand, and then fires the first timer if it has come due. Returns the
+// call that a process made, if one did.
+pub fn Family.step(edit self, code: Code) -> Call? {
   require not @is_frozen(), not @is_gone()
   spec owed = (old self).demand()
   claim @meter.used.cpu == old @meter.used.cpu + owed.span * owed.cores
@@ -96,18 +98,16 @@ pub fn Family.step(edit self, code: Code, observe: fn(Call)) {
   claim @meter.limits == old @meter.limits
 
   demand = @demand()
-  @meter.charge_time(demand.span, demand.cores)
-  while not @is_frozen() {
-    timer = @timers.peek() else break
-    if timer.due > @now() { break }
+  if demand.span > 0 { @meter.charge_time(demand.span, demand.cores) }
+  if @is_frozen() or @timers.peek()?.due != @now() { return none }
 
-    @timers.pop(fires_before)
-    @fire(code, timer.process, observe)
-    @dispatch()
-  }
+  timer = try @timers.pop(fires_before)
+  call = @fire(code, timer.process)
+  @dispatch()
+  call
 }
 
-fn Family.fire(edit self, code: Code, handle: Handle, observe: fn(Call)) {
+fn Family.fire(edit self, code: Code, handle: Handle) -> Call? {
   claim @meter.used.cpu == old @meter.used.cpu and @now() == old @now()
   claim @meter.limits == old @meter.limits
   claim if (old self).is_metered() { @is_metered() }
@@ -122,15 +122,18 @@ fn Family.fire(edit self, code: Code, handle: Handle, observe: fn(Call)) {
     }
     :running => {
       call = Call { pid: handle.pid, action: process.action, line: process.line }
-      observe(call)
       if @request(call.action) {
         @perform(code, handle, call.action)
       } else {
         @history.refused_call = call
       }
+
+      return call
     }
     :ready | :waiting => panic("only a running or sleeping process has a timer")
   }
+
+  none
 }
 
 // Asks the meter for what the family would have after this action.

@@ -12,9 +12,7 @@ fn start(settings: Str, main: Str, child: Str) -> (Family, Code) {
 // Steps a family until it's frozen or gone.
 fn run_family(settings: Str, main: Str, child: Str = "") -> Family {
   var (family, code) = start(settings, main, child)
-  while not family.is_frozen() and not family.is_gone() {
-    family.step(code, _ => {})
-  }
+  while not family.is_frozen() and not family.is_gone() { _ = family.step(code) }
 
   family
 }

@@ -173,25 +173,26 @@ fn Host.fire(edit self, id: JobId, observe: fn(Size, JobId, Event)) {
   }
 }
 
+// Takes each step that the family has been given the time for.
 fn Job.advance(edit self, script: Script, observe: fn(Event)) {
-  if @owed.span > 0 { return }
-
-  if @family.is_frozen() {
-    @delays.cleanup += reap_microseconds
-    observe(:reaped(@family.reap()))
-  } else {
-    @family.step(script.code, call => observe(:called(call)))
-    if @family.meter.breach is some(breach) {
-      @frozen = @family.census()
-      observe(:frozen(breach))
+  while @owed.span == 0 {
+    if @family.is_frozen() {
+      @delays.cleanup += reap_microseconds
+      observe(:reaped(@family.reap()))
+    } else {
+      if @family.step(script.code) is some(call) { observe(:called(call)) }
+      if @family.meter.breach is some(breach) {
+        @frozen = @family.census()
+        observe(:frozen(breach))
+      }
     }
-  }
 
-  if @family.is_gone() { return }
-  @owed = if @family.is_frozen() {
-    Demand { cores: 0, span: reap_microseconds }
-  } else {
-    @family.demand()
+    if @family.is_gone() { return }
+    @owed = if @family.is_frozen() {
+      Demand { cores: 0, span: reap_microseconds }
+    } else {
+      @family.demand()
+    }
   }
 }
 
