@@ -3,8 +3,10 @@
 // This module is what makes verdicts fair. A family says how many cores it needs and for how long,
 // and the host calls `step` once it has provided that. Nothing about the host's clock or its load
 // is ever passed in, so neither can change what a family does or what it's charged.
+part family_rules
+
 import ./code { Action, Code, ProgramId }
-import ./meter { Meter, Resource }
+import ./meter { Amounts, Meter, Resource }
 import ./process { Handle, Pid, Process }
 import ./process_table { ProcessTable }
 import ./script { Allowance }
@@ -40,17 +42,9 @@ pub type Family {
     if (old self).is_accounted_for() { @is_accounted_for() }
   }
 
-pub spec fn Family.is_accounted_for(self) -> Bool { @is_metered() and @spare_timers() <= 0 }
-
-// The meter's peaks cover every live process and page.
-spec fn Family.is_metered(self) -> Bool {
-  @processes.count <= @meter.used.processes and @processes.pages * page_bytes <= @meter.used.memory
-}
-
-spec fn Family.spare_timers(self) -> Int { @timers.size - @processes.running_or_sleeping() }
-
 pub fn Family.new(code: Code, program: ProgramId, allowance: Allowance, slice: Positive) -> Family {
   claim result.is_accounted_for() and result.meter.limits == allowance.limits
+  claim result.meter.used == Amounts { processes: result.census().processes }
 
   var family = Family {
     meter: Meter(allowance.limits),
@@ -96,6 +90,17 @@ pub fn Family.step(edit self, code: Code) -> Call? {
   claim @meter.used.cpu == old @meter.used.cpu + owed.span * owed.cores
   claim @meter.used.elapsed == old @meter.used.elapsed + owed.span
   claim @meter.limits == old @meter.limits
+
+  // A call is made exactly when it has been paid for within the time limits.
+  claim result == if @is_out_of_time() { none } else { (old self).call_due_at(@now()) }
+
+  // The totals that are checked against the limits, and the peaks, are the family's true ones.
+  claim if (old self).is_accounted_for() {
+    @has_peaks_since(old self) and match result {
+      some(call) => @has_answered(call, old self)
+      none => @has_only_aged(old self)
+    }
+  }
 
   demand = @demand()
   if demand.span > 0 { @meter.charge_time(demand.span, demand.cores) }
@@ -228,7 +233,7 @@ fn Family.set_timer(edit self, process: Handle, span: Size) {
 pub fn Family.reap(edit self) -> Pid {
   require @is_frozen(), not @is_gone()
   claim @processes.count == old @processes.count - 1 and @timers.size == 0
-  claim identical(@meter, old @meter)
+  claim identical(@meter, old @meter) and @history == old @history
 
   @timers.clear()
   @ready.clear()

@@ -74,6 +74,14 @@ pub fn ProcessTable.find_from(self, first_slot: Size) -> Handle? {
   none
 }
 
+pub spec fn ProcessTable.process_in(self, slot: Int) -> Process? {
+  if 0 <= slot < @slots.size { @slots[slot].process } else { none }
+}
+
+pub spec fn ProcessTable.pages_in(self, slot: Int) -> Int {
+  if 0 <= slot < @slots.size { @slots[slot].pages } else { 0 }
+}
+
 pub spec fn ProcessTable.running_or_sleeping(self) -> Int {
   claim 0 <= result <= @count
 

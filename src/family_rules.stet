@@ -1,0 +1,87 @@
+// The terms that a family's claims use. None of this runs, and the code shares none of it.
+part of family
+
+pub spec fn Family.is_accounted_for(self) -> Bool { @is_metered() and @spare_timers() <= 0 }
+
+// The meter's peaks cover every live process and page.
+spec fn Family.is_metered(self) -> Bool {
+  @processes.count <= @meter.used.processes and @processes.pages * page_bytes <= @meter.used.memory
+}
+
+spec fn Family.spare_timers(self) -> Int { @timers.size - @processes.running_or_sleeping() }
+
+// What a whole family holds now, and all that it has printed.
+spec data Totals { memory: Int, processes: Int, output: Int }
+
+spec fn Family.totals(self) -> Totals {
+  Totals {
+    memory: @processes.pages * 4096,
+    processes: @processes.count,
+    output: @meter.used.output,
+  }
+}
+
+// The totals once the process with the first timer has taken this action.
+spec fn Family.totals_after(self, action: Action) -> Totals {
+  Totals { memory, processes, output } = @totals()
+  held = @processes.pages_in(@timers.peek()?.process.slot else -1) * 4096
+  match action {
+    :allocate(pages) => Totals { memory: memory + pages * 4096, processes, output }
+    :free => Totals { memory: memory - held, processes, output }
+    :print(bytes) => Totals { memory, processes, output: output + bytes }
+    :spawn(_) => Totals { memory, processes: processes + 1, output }
+    :exit => Totals { memory: memory - held, processes: processes - 1, output }
+    :compute(_) | :sleep(_) | :wait => Totals { memory, processes, output }
+  }
+}
+
+spec fn Totals.first_over(self, limits: Amounts) -> (Resource, Int)? {
+  if @memory > limits.memory { return (:memory, @memory) }
+  if @processes > limits.processes { return (:processes, @processes) }
+  if @output > limits.output { return (:output, @output) }
+  none
+}
+
+// The call that the process with the first timer will have paid for at this time, if any.
+spec fn Family.call_due_at(self, time: Int) -> Call? {
+  timer = try @timers.peek()
+  process = try @processes.process_in(timer.process.slot)
+  if timer.due != time or process.state is not :running or process.work_left > 0 { return none }
+  Call { pid: timer.process.pid, action: process.action, line: process.line }
+}
+
+spec fn Family.is_out_of_time(self) -> Bool {
+  @meter.used.cpu > @meter.limits.cpu or @meter.used.elapsed > @meter.limits.elapsed
+}
+
+// A call that fits takes effect in full. One that doesn't has no effect, and the verdict names it,
+// with the total that it would have made.
+spec fn Family.has_answered(self, call: Call, before: Family) -> Bool {
+  wanted = before.totals_after(call.action)
+  if wanted.first_over(@meter.limits) is some((resource, total)) {
+    @totals() == before.totals()
+      and @history.refused_call == call
+      and @meter.breach is some(breach)
+      and breach.resource == resource
+      and breach.reached == total
+  } else {
+    @totals() == wanted
+      and @history.refused_call == before.history.refused_call
+      and not @is_frozen()
+  }
+}
+
+// Without a call, the totals stay as they were, and only a time limit can stop the family.
+spec fn Family.has_only_aged(self, before: Family) -> Bool {
+  @totals() == before.totals() and @history == before.history and match @meter.breach {
+    some(breach) =>
+      breach.resource is :cpu | :elapsed and breach.reached == @meter.used.at(breach.resource)
+    none => true
+  }
+}
+
+// The peaks rise to what the family holds, and no further.
+spec fn Family.has_peaks_since(self, before: Family) -> Bool {
+  @meter.used.memory == max(before.meter.used.memory, @totals().memory)
+    and @meter.used.processes == max(before.meter.used.processes, @totals().processes)
+}
