@@ -44,6 +44,7 @@ pub type Family {
 
 pub fn Family.new(code: Code, program: ProgramId, allowance: Allowance, slice: Positive) -> Family {
   claim result.is_accounted_for() and result.meter.limits == allowance.limits
+  claim result.max_cores == allowance.cores
   claim result.meter.used == Amounts { processes: result.census().processes }
 
   var family = Family {
@@ -71,6 +72,13 @@ pub data Demand { cores: Size, span: Size }
 
 pub fn Family.demand(self) -> Demand {
   require not @is_frozen(), not @is_gone()
+
+  // It needs one core for each running process, and runs as many as it's allowed to.
+  claim if @is_accounted_for() and result.span > 0 {
+    result.cores == @processes.count_in(:running)
+      and result.cores
+        == min(@max_cores, @processes.count_in(:running) + @processes.count_in(:ready))
+  }
 
   timer = @timers.peek() else panic("a live family has a process that's running or asleep")
 
@@ -117,6 +125,7 @@ fn Family.fire(edit self, code: Code, handle: Handle) -> Call? {
   claim @meter.limits == old @meter.limits
   claim if (old self).is_metered() { @is_metered() }
   claim @spare_timers() <= (old self).spare_timers() + 1
+  claim if (old self).counts_states() { @counts_states() }
 
   process = @processes.at(handle)
   match process.state {
@@ -152,6 +161,9 @@ fn Family.request(edit self, action: Action) -> Bool {
 }
 
 fn Family.perform(edit self, code: Code, handle: Handle, action: Action) {
+  proved require @processes.process_in(handle.slot)?.state == :running
+  claim if (old self).counts_states() { @counts_states() }
+
   if action is not :exit { @processes.at(handle).fetch(code) }
 
   match action {
@@ -168,6 +180,8 @@ fn Family.perform(edit self, code: Code, handle: Handle, action: Action) {
 }
 
 fn Family.start_process(edit self, code: Code, program: ProgramId, parent: Handle?) {
+  claim if (old self).counts_states() { @counts_states() }
+
   @history.started += 1
   var process = Process { pid: @history.started, parent, program }
   process.fetch(code)
@@ -210,6 +224,7 @@ fn Family.make_ready(edit self, handle: Handle) {
 fn Family.dispatch(edit self) {
   claim @processes.count == old @processes.count and @processes.pages == old @processes.pages
   claim @spare_timers() == (old self).spare_timers()
+  claim if (old self).counts_states() { @counts_states() and @is_dispatched() }
 
   while @running < @max_cores {
     handle = @ready.pop_front() else return

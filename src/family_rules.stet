@@ -1,7 +1,11 @@
 // The terms that a family's claims use. None of this runs, and the code shares none of it.
 part of family
 
-pub spec fn Family.is_accounted_for(self) -> Bool { @is_metered() and @spare_timers() <= 0 }
+pub spec fn Family.is_accounted_for(self) -> Bool {
+  @is_metered()
+    and @spare_timers() <= 0
+    and (@is_frozen() or (@counts_states() and @is_dispatched()))
+}
 
 // The meter's peaks cover every live process and page.
 spec fn Family.is_metered(self) -> Bool {
@@ -9,6 +13,16 @@ spec fn Family.is_metered(self) -> Bool {
 }
 
 spec fn Family.spare_timers(self) -> Int { @timers.size - @processes.running_or_sleeping() }
+
+// The count of running processes, and the queue of ready ones, agree with the table.
+spec fn Family.counts_states(self) -> Bool {
+  @running == @processes.count_in(:running)
+    and @running <= @max_cores
+    and @ready.size == @processes.count_in(:ready)
+}
+
+// No process is kept waiting, on the family's own clock, for a core that it's allowed.
+spec fn Family.is_dispatched(self) -> Bool { @running == @max_cores or @ready.size == 0 }
 
 // What a whole family holds now, and all that it has printed.
 spec data Totals { memory: Int, processes: Int, output: Int }

@@ -1,6 +1,6 @@
 // A family's live processes and the pages that they hold. The limits are checked against the two
 // running totals here, which are proved to equal what a walk of the table would find.
-import ./process { Handle, Process }
+import ./process { Handle, Process, State }
 
 type Slot { process: Process?, pages: Size = 0 }
 
@@ -80,6 +80,12 @@ pub spec fn ProcessTable.process_in(self, slot: Int) -> Process? {
 
 pub spec fn ProcessTable.pages_in(self, slot: Int) -> Int {
   if 0 <= slot < @slots.size { @slots[slot].pages } else { 0 }
+}
+
+pub spec fn ProcessTable.count_in(self, state: State) -> Int {
+  claim result >= 0
+
+  @slots.count(slot => slot.process is some(process) and process.state == state)
 }
 
 pub spec fn ProcessTable.running_or_sleeping(self) -> Int {
