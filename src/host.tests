@@ -1,3 +1,6 @@
+import ./family { Census }
+import ./job { Delays }
+import ./meter { Breach }
 import ./model { World }
 import ./script { parse }
 import ./worlds { random_world, script_text }

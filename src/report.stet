@@ -1,6 +1,6 @@
 // Explains a verdict to the candidate, with the measurements behind it.
 import ./family { Census }
-import ./host { Outcome }
+import ./job { Outcome }
 import ./meter { Breach, Resource }
 import ./units { format_time }
 

@@ -1,6 +1,6 @@
 // The lines of --trace, which show what the kernel did and when.
 import ./code { Action, Code }
-import ./host { Event, JobId }
+import ./job { Event, JobId }
 import ./script { Script }
 import ./units { Unit, format_time, page_bytes }
 

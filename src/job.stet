@@ -1,0 +1,109 @@
+// A submission that has started: its family, what the host owes it, and how long it has waited.
+import ./code { Code }
+import ./family { Call, Census, Demand, Family, History }
+import ./meter { Breach, Meter }
+import ./process { Pid }
+import ./script { Script }
+
+const reap_microseconds = 10
+
+// A position in the script's list of submissions.
+pub type JobId = Size
+
+// Wall time that's the host's doing. None of it is charged to the submission.
+pub data Delays { memory_wait: Size = 0, core_wait: Size = 0, cleanup: Size = 0 }
+
+pub data Outcome {
+  meter: Meter,
+  history: History,
+  wall: Size,  // From the submission's arrival until its last process was gone.
+  delays: Delays,
+  frozen: Census?,
+  left: Census,
+}
+
+pub type Event =
+  | started
+  | queued(cores: Size)
+  | granted(cores: Size)
+  | called(Call)
+  | frozen(Breach)
+  | reaped(Pid)
+  | gone
+
+pub type Job {
+  family: Family,
+  // What the family will still need for its next step, when its timer fires.
+  pub readonly owed: Demand,
+  pub readonly turn_left: Size = 0,
+  queued_at: Size = 0,
+  delays: Delays,
+  frozen: Census? = none,
+}
+
+pub fn Job.new(script: Script, id: JobId, now: Size) -> Job {
+  submission = script.submissions[id]
+  family = Family(script.code, submission.program, submission.allowance, script.machine.slice)
+  Job { owed: family.demand(), family, delays: Delays { memory_wait: now - submission.arrival } }
+}
+
+pub fn Job.is_gone(self) -> Bool { @family.is_gone() }
+
+pub fn Job.start_waiting(edit self, now: Size) { @queued_at = now }
+
+pub fn Job.start_turn(edit self, now: Size, slice: Size) {
+  @delays.core_wait += now - @queued_at
+  @turn_left = slice
+}
+
+// Books as much of what's owed as the turn allows, and returns how long that is. A family that's
+// asleep gives up its turn.
+pub fn Job.book(edit self) -> Size {
+  span = if @owed.cores == 0 { @owed.span } else { min(@owed.span, @turn_left) }
+  @turn_left = if @owed.cores == 0 { 0 } else { @turn_left - span }
+  @owed.span -= span
+  span
+}
+
+// Takes each step that the family has been given the time for.
+pub fn Job.advance(edit self, code: Code, observe: fn(Event)) {
+  while @owed.span == 0 and not @is_gone() {
+    if @family.is_frozen() {
+      observe(:reaped(@reap()))
+    } else {
+      if @step(code) is some(call) { observe(:called(call)) }
+      if @family.meter.breach is some(breach) { observe(:frozen(breach)) }
+    }
+  }
+}
+
+fn Job.step(edit self, code: Code) -> Call? {
+  call = @family.step(code)
+  if @family.is_frozen() { @frozen = @family.census() }
+  @owed = next_demand(@family)
+  call
+}
+
+fn Job.reap(edit self) -> Pid {
+  @delays.cleanup += reap_microseconds
+  pid = @family.reap()
+  @owed = next_demand(@family)
+  pid
+}
+
+fn next_demand(family: Family) -> Demand {
+  if family.is_gone() { return Demand { cores: 0, span: 0 } }
+  if family.is_frozen() { Demand { cores: 0, span: reap_microseconds } } else { family.demand() }
+}
+
+pub fn Job.outcome(self, wall: Size) -> Outcome {
+  require @is_gone()
+
+  Job { family, delays, frozen, .. } = self
+  if wall != family.meter.used.elapsed + delays.memory_wait + delays.core_wait + delays.cleanup {
+    panic("all of a submission's wall time is accounted for")
+  }
+
+  left = family.census()
+  Outcome { meter: family.meter, history: family.history, wall, delays, frozen, left }
+}
