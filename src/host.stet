@@ -2,6 +2,7 @@
 //
 // Families take turns in order, and each gets all the cores that it needs or none. The clock jumps
 // from one timer to the next, so a long sleep costs no more to simulate than a short one.
+import ./alone { setup_of }
 import ./job { Event, Job, JobId, Outcome }
 import ./script { Script }
 
@@ -23,9 +24,21 @@ type Host {
   jobs: List<Box<Job>?>,  // Each is either in the run queue or has exactly one timer.
   outcomes: List<Outcome?>,
 }
+  claim @jobs.size == @script.submissions.size and @outcomes.size == @jobs.size
+  claim every id, slot in @jobs {
+    if slot is some(job) { identical(job.setup, setup_of(@script, id)) }
+  }
+  claim every id, slot in @outcomes {
+    if slot is some(outcome) { outcome.is_fair(setup_of(@script, id)) }
+  }
 
 // Runs every submission to its end, and returns their outcomes in the script's order.
 pub fn run(script: Script, observe: fn(Size, JobId, Event)) -> List<Outcome> {
+  claim if succeeds { result.size == script.submissions.size }
+  claim if succeeds {
+    every id, outcome in result { outcome.is_fair(setup_of(script, id)) }
+  }
+
   var host = Host(script)
   loop {
     host.admit(observe)

@@ -1,4 +1,5 @@
 // A submission that has started: its family, what the host owes it, and how long it has waited.
+import ./alone { Setup, Steps, setup_of }
 import ./code { Code }
 import ./family { Call, Census, Demand, Family, History }
 import ./meter { Breach, Meter }
@@ -39,12 +40,38 @@ pub type Job {
   queued_at: Size = 0,
   delays: Delays,
   frozen: Census? = none,
+  pub readonly setup: ProofOnly<Setup?>,
+  steps: ProofOnly<Steps> = proof_only(Steps { count: 0 }),
+}
+  claim @family.is_accounted_for()
+
+  // However long it has waited, the family is where it would be after as many steps alone.
+  claim @steps.count >= 0
+  claim @setup is some(setup)
+    and if @family.is_frozen() {
+      setup.stops_at(@steps.count, @family.meter, @family.history, @frozen)
+    } else {
+      setup.after(@steps.count) is some(alone) and identical(alone, @family) and @frozen is none
+    }
+  claim every method { identical(@setup, old @setup) }
+
+// The verdict and the charges are those of a run that never waited, and nothing is left over.
+pub spec fn Outcome.is_fair(self, setup: Setup?) -> Bool {
+  opaque
+  setup is some(known)
+    and @left == Census { processes: 0, pages: 0, timers: 0 }
+    and any steps: Steps {
+      steps.count >= 0 and known.stops_at(steps.count, @meter, @history, @frozen)
+    }
 }
 
 pub fn Job.new(script: Script, id: JobId, now: Size) -> Job {
+  claim identical(result.setup, setup_of(script, id))
+
   submission = script.submissions[id]
   family = Family(script.code, submission.program, submission.allowance, script.machine.slice)
-  Job { owed: family.demand(), family, delays: Delays { memory_wait: now - submission.arrival } }
+  delays = Delays { memory_wait: now - submission.arrival }
+  Job { owed: family.demand(), family, delays, setup: proof_only(setup_of(script, id)) }
 }
 
 pub fn Job.is_gone(self) -> Bool { @family.is_gone() }
@@ -67,6 +94,8 @@ pub fn Job.book(edit self) -> Size {
 
 // Takes each step that the family has been given the time for.
 pub fn Job.advance(edit self, code: Code, observe: fn(Event)) {
+  proved require @setup is some(setup) and identical(setup.code, code)
+
   while @owed.span == 0 and not @is_gone() {
     if @family.is_frozen() {
       observe(:reaped(@reap()))
@@ -78,7 +107,10 @@ pub fn Job.advance(edit self, code: Code, observe: fn(Event)) {
 }
 
 fn Job.step(edit self, code: Code) -> Call? {
+  proved require @setup is some(setup) and identical(setup.code, code)
+
   call = @family.step(code)
+  @steps = proof_only(Steps { count: @steps.count + 1 })
   if @family.is_frozen() { @frozen = @family.census() }
   @owed = next_demand(@family)
   call
@@ -98,6 +130,7 @@ fn next_demand(family: Family) -> Demand {
 
 pub fn Job.outcome(self, wall: Size) -> Outcome {
   require @is_gone()
+  claim result.is_fair(@setup)
 
   Job { family, delays, frozen, .. } = self
   if wall != family.meter.used.elapsed + delays.memory_wait + delays.core_wait + delays.cleanup {
