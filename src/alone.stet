@@ -54,3 +54,10 @@ pub spec fn Setup.stops_at(
     and history == family.history
     and frozen == if family.is_frozen() { family.census() } else { none }
 }
+
+// A family takes no step once it has stopped, so it only stops once.
+pub proof fn Setup.stays_stopped(self, steps: Int, later: Int) {
+  require 0 <= steps < later
+  require @after(steps) is some(family) and (family.is_frozen() or family.is_gone())
+  claim @after(later) is none
+}

@@ -36,6 +36,13 @@ pub type Script {
 pub data NoSuchSubmission { name: Text }
 
 pub fn Script.keep_only(edit self, name: Str) {
+  claim identical(@code, old @code) and @machine == old @machine
+  claim if succeeds {
+    @submissions is [kept] and kept.name == name and (old @submissions).has(kept)
+  }
+
+  claim fails == not (old @submissions).any(each => each.name == name)
+
   submission = @submissions.first_where(each => each.name == name)
     else fail NoSuchSubmission { name }
   @submissions = [submission]
