@@ -32,6 +32,29 @@ type Host {
     if slot is some(outcome) { outcome.is_fair(setup_of(@script, id)) }
   }
 
+  // A job's timer is at the moment up to which it has accounted for its wall time. A job in the
+  // queue has accounted for all but its wait there. No job is in two places, or twice in one.
+  claim every timer in @timers.items() { @accounted_until(timer.job) == timer.due }
+  claim every id in @run_queue.items() {
+    id < @jobs.size and @jobs[id] is some(job) and @accounted_until(id) == job.queued_at
+  }
+  claim every id: JobId { @places(id) <= 1 }
+  claim every method except [job] { identical(@script, old @script) }
+
+spec fn Host.accounted_until(self, id: Int) -> Int? {
+  job = try (try @jobs.get(id))
+  (try @script.submissions.get(id)).arrival + job.age()
+}
+
+spec fn Host.places(self, id: Int) -> Int {
+  @not_started.items().count_of(id)
+    + @run_queue.items().count_of(id)
+    + @timers.items().count(timer => timer.job == id)
+}
+
+// The host has taken this job from its place, and the job has accounted for all its time so far.
+spec fn Host.is_in_hand(self, id: Int) -> Bool { @places(id) == 0 and @accounted_until(id) == @now }
+
 // Runs every submission to its end, and returns their outcomes in the script's order.
 pub fn run(script: Script, observe: fn(Size, JobId, Event)) -> List<Outcome> {
   claim if succeeds { result.size == script.submissions.size }
@@ -77,6 +100,8 @@ fn run_silently(script: Script) -> List<Outcome> {
 }
 
 fn Host.new(script: read Script) -> Host {
+  claim identical(result.script, script)
+
   count = script.submissions.size
   ids = List.filled_by(count, id => Size(id))
   Host {
@@ -99,11 +124,15 @@ fn Host.next_moment(self) -> Size? {
 }
 
 fn Host.set_timer(edit self, job: JobId, span: Size) {
+  proved require @places(job) == 0 and @accounted_until(job) == @now + span
+
   due = Size.of(@now + span) else fail ClockOverflow {}
   @timers.push(Timer { due, job }, fires_before)
 }
 
 fn Host.pop_due_timer(edit self) -> JobId? {
+  claim if result is some(id) { @is_in_hand(id) }
+
   if @timers.peek()?.due == @now { @timers.pop(fires_before)?.job } else { none }
 }
 
@@ -115,6 +144,9 @@ fn Host.admit(edit self, observe: fn(Size, JobId, Event)) {
     if submission.arrival > @now or memory > @free_memory { return }
 
     @not_started.pop_front()
+    prove @places(id) == 0
+    prove every timer in @timers.items() { timer.job != id }
+    prove every queued in @run_queue.items() { queued != id }
     @free_memory -= memory
     @jobs[id] = Box.of(Job(@script, id, @now))
     observe(@now, id, :started)
@@ -134,6 +166,8 @@ fn Host.grant_cores(edit self, observe: fn(Size, JobId, Event)) {
 }
 
 fn Host.schedule(edit self, id: JobId, observe: fn(Size, JobId, Event)) {
+  proved require @is_in_hand(id)
+
   job = @job(id)
   cores = job.owed.cores
   if cores == 0 or (job.turn_left > 0 and cores <= @free_cores) { return @serve(id) }
@@ -144,11 +178,15 @@ fn Host.schedule(edit self, id: JobId, observe: fn(Size, JobId, Event)) {
 }
 
 fn Host.serve(edit self, id: JobId) {
+  proved require @is_in_hand(id)
+
   @free_cores -= @job(id).owed.cores
   @set_timer(id, @job(id).book())
 }
 
 fn Host.fire(edit self, id: JobId, observe: fn(Size, JobId, Event)) {
+  proved require @is_in_hand(id)
+
   (now, script) = (@now, @script)
   @free_cores += @job(id).owed.cores
   @job(id).advance(script.code, event => observe(now, id, event))
@@ -161,6 +199,8 @@ fn Host.fire(edit self, id: JobId, observe: fn(Size, JobId, Event)) {
 }
 
 fn Host.retire(edit self, id: JobId) {
+  proved require @is_in_hand(id)
+
   submission = @script.submissions[id]
   @outcomes[id] = @job(id).outcome(@now - submission.arrival)
   @free_memory += submission.allowance.limits.memory

@@ -14,14 +14,15 @@ pub type JobId = Size
 // Wall time that's the host's doing. None of it is charged to the submission.
 pub data Delays { memory_wait: Size = 0, core_wait: Size = 0, cleanup: Size = 0 }
 
-pub data Outcome {
-  meter: Meter,
-  history: History,
-  wall: Size,  // From the submission's arrival until its last process was gone.
-  delays: Delays,
-  frozen: Census?,
-  left: Census,
+pub type Outcome {
+  pub readonly meter: Meter,
+  pub readonly history: History,
+  pub readonly wall: Size,  // From the submission's arrival until its last process was gone.
+  pub readonly delays: Delays,
+  pub readonly frozen: Census?,
+  pub readonly left: Census,
 }
+  claim @wall == @meter.used.elapsed + @delays.memory_wait + @delays.core_wait + @delays.cleanup
 
 pub type Event =
   | started
@@ -37,8 +38,8 @@ pub type Job {
   // What the family will still need for its next step, when its timer fires.
   pub readonly owed: Demand,
   pub readonly turn_left: Size = 0,
-  queued_at: Size = 0,
-  delays: Delays,
+  pub readonly queued_at: Size = 0,
+  pub readonly delays: Delays,
   frozen: Census? = none,
   pub readonly setup: ProofOnly<Setup?>,
   steps: ProofOnly<Steps> = proof_only(Steps { count: 0 }),
@@ -54,6 +55,20 @@ pub type Job {
       setup.after(@steps.count) is some(alone) and identical(alone, @family) and @frozen is none
     }
   claim every method { identical(@setup, old @setup) }
+
+  // It's given the very cores and time that its next step will charge for.
+  claim known_demand(@family) is some(demand)
+    and @owed.cores == demand.cores
+    and @owed.span <= demand.span
+
+// The wall time since its arrival that a job can account for, up to the end of what it has booked.
+pub spec fn Job.age(self) -> Int {
+  booked = (known_demand(@family)?.span else 0) - @owed.span
+  @family.meter.used.elapsed + booked + @delays.memory_wait + @delays.core_wait + @delays.cleanup
+}
+
+// To a proof, this is none if `next_demand` panics.
+fn known_demand(family: Family) -> Demand? { next_demand(family) }
 
 // The verdict and the charges are those of a run that never waited, and nothing is left over.
 pub spec fn Outcome.is_fair(self, setup: Setup?) -> Bool {
@@ -85,6 +100,8 @@ pub proof fn fair_outcomes_agree(setup: Setup?, a: Outcome, b: Outcome) {
 
 pub fn Job.new(script: Script, id: JobId, now: Size) -> Job {
   claim identical(result.setup, setup_of(script, id))
+  claim script.submissions.get(id)?.arrival == now - result.age()
+  claim result.delays == Delays { memory_wait: result.age() }
 
   submission = script.submissions[id]
   family = Family(script.code, submission.program, submission.allowance, script.machine.slice)
@@ -97,6 +114,10 @@ pub fn Job.is_gone(self) -> Bool { @family.is_gone() }
 pub fn Job.start_waiting(edit self, now: Size) { @queued_at = now }
 
 pub fn Job.start_turn(edit self, now: Size, slice: Size) {
+  // The whole wait is counted as a delay, and none of it is charged.
+  claim @delays == Delays { ..old @delays, core_wait: old @delays.core_wait + now - @queued_at }
+  claim identical(@family, old @family) and @owed == old @owed
+
   @delays.core_wait += now - @queued_at
   @turn_left = slice
 }
@@ -104,6 +125,8 @@ pub fn Job.start_turn(edit self, now: Size, slice: Size) {
 // Books as much of what's owed as the turn allows, and returns how long that is. A family that's
 // asleep gives up its turn.
 pub fn Job.book(edit self) -> Size {
+  claim @age() == (old self).age() + result and @delays == old @delays
+
   span = if @owed.cores == 0 { @owed.span } else { min(@owed.span, @turn_left) }
   @turn_left = if @owed.cores == 0 { 0 } else { @turn_left - span }
   @owed.span -= span
@@ -113,6 +136,8 @@ pub fn Job.book(edit self) -> Size {
 // Takes each step that the family has been given the time for.
 pub fn Job.advance(edit self, code: Code, observe: fn(Event)) {
   proved require @setup is some(setup) and identical(setup.code, code)
+  claim @age() == (old self).age()
+  claim @delays == Delays { ..old @delays, cleanup: @delays.cleanup }
 
   while @owed.span == 0 and not @is_gone() {
     if @family.is_frozen() {
@@ -148,13 +173,10 @@ fn next_demand(family: Family) -> Demand {
 
 pub fn Job.outcome(self, wall: Size) -> Outcome {
   require @is_gone()
-  claim result.is_fair(@setup)
+  proved require wall == @age()
+  claim result.is_fair(@setup) and result.wall == wall and result.delays == @delays
 
   Job { family, delays, frozen, .. } = self
-  if wall != family.meter.used.elapsed + delays.memory_wait + delays.core_wait + delays.cleanup {
-    panic("all of a submission's wall time is accounted for")
-  }
-
   left = family.census()
   Outcome { meter: family.meter, history: family.history, wall, delays, frozen, left }
 }
