@@ -23,6 +23,7 @@ pub type Outcome {
   pub readonly left: Census,
 }
   claim @wall == @meter.used.elapsed + @delays.memory_wait + @delays.core_wait + @delays.cleanup
+  claim @meter.breach is not none or @delays.cleanup == 0
 
 pub type Event =
   | started
@@ -45,6 +46,7 @@ pub type Job {
   steps: ProofOnly<Steps> = proof_only(Steps { count: 0 }),
 }
   claim @family.is_accounted_for()
+  claim @family.is_frozen() or @delays.cleanup == 0
 
   // However long it has waited, the family is where it would be after as many steps alone.
   claim @steps.count >= 0

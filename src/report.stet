@@ -19,13 +19,31 @@ pub fn explain(name: Str, outcome: Outcome) -> Text {
 
 fn row(label: Str, value: Str) -> Text { "  {label.pad_end(11)}{value}\n" }
 
-fn verdict(outcome: Outcome) -> Text {
-  if outcome.meter.breach is some(breach) { return describe_breach(outcome, breach) }
+type Verdict = stopped(Breach) | finished | finished_on_busy_host
 
-  if outcome.wall > outcome.meter.limits.elapsed {
-    "finished within its limits, and only looked slow because the host was busy"
-  } else {
-    "finished within its limits"
+fn judge(outcome: Outcome) -> Verdict {
+  spec meter = outcome.meter
+  spec waited = outcome.delays.memory_wait + outcome.delays.core_wait
+  claim match result {
+    // Nobody is told that they were stopped by a limit that they kept.
+    :stopped(breach) => meter.breach == breach and breach.reached > meter.limits.at(breach.resource)
+    :finished => meter.breach is none and meter.used.elapsed + waited <= meter.limits.elapsed
+
+    // The host is blamed only if the waiting is what took a submission over its elapsed limit.
+    :finished_on_busy_host => meter.breach is none
+      and meter.used.elapsed <= meter.limits.elapsed < meter.used.elapsed + waited
+  }
+
+  if outcome.meter.breach is some(breach) { return :stopped(breach) }
+  if outcome.wall > outcome.meter.limits.elapsed { :finished_on_busy_host } else { :finished }
+}
+
+fn verdict(outcome: Outcome) -> Text {
+  match judge(outcome) {
+    :stopped(breach) => describe_breach(outcome, breach)
+    :finished => "finished within its limits"
+    :finished_on_busy_host =>
+      "finished within its limits, and only looked slow because the host was busy"
   }
 }
 
@@ -48,18 +66,23 @@ fn usage(outcome: Outcome, resource: Resource) -> Text {
 }
 
 fn wall_time(outcome: Outcome) -> Text {
-  var text = "{format_time(outcome.wall)} = {format_time(outcome.meter.used.elapsed)} elapsed"
+  terms = wall_parts(outcome).map(part => "{format_time(part.time)} {part.reason}")
+  "{format_time(outcome.wall)} = {terms.join(" + ")}"
+}
+
+data WallPart { time: Size, reason: Text }
+
+fn wall_parts(outcome: Outcome) -> List<WallPart> {
+  claim result.sum(each => each.time) == outcome.wall
+
+  parts: List<WallPart> = [WallPart { time: outcome.meter.used.elapsed, reason: "elapsed" }]
   delays = [
-    (outcome.delays.memory_wait, "waiting for memory"),
-    (outcome.delays.core_wait, "waiting for a core"),
-    (outcome.delays.cleanup, "cleanup"),
+    WallPart { time: outcome.delays.memory_wait, reason: "waiting for memory" },
+    WallPart { time: outcome.delays.core_wait, reason: "waiting for a core" },
+    WallPart { time: outcome.delays.cleanup, reason: "cleanup" },
   ]
 
-  for (time, reason) in delays {
-    if time > 0 { text.add(" + {format_time(time)} {reason}") }
-  }
-
-  text
+  parts + delays.filter(delay => delay.time > 0)
 }
 
 fn describe_census(census: Census) -> Text {
