@@ -105,7 +105,7 @@ pub fn Family.step(edit self, code: Code) -> Call? {
   // The totals that are checked against the limits, and the peaks, are the family's true ones.
   claim if (old self).is_accounted_for() {
     @has_peaks_since(old self) and match result {
-      some(call) => @has_answered(call, old self)
+      some(call) => @has_answered(call, (old self).first_slot(), old self)
       none => @has_only_aged(old self)
     }
   }
@@ -114,7 +114,9 @@ pub fn Family.step(edit self, code: Code) -> Call? {
   if demand.span > 0 { @meter.charge_time(demand.span, demand.cores) }
   if @is_frozen() or @timers.peek()?.due != @now() { return none }
 
+  prove if (old self).is_accounted_for() { @is_consistent() }
   timer = try @timers.pop(fires_before)
+  prove if (old self).is_accounted_for() { @is_firing(timer.process) }
   call = @fire(code, timer.process)
   @dispatch()
   call
@@ -125,7 +127,10 @@ fn Family.fire(edit self, code: Code, handle: Handle) -> Call? {
   claim @meter.limits == old @meter.limits
   claim if (old self).is_metered() { @is_metered() }
   claim @spare_timers() <= (old self).spare_timers() + 1
-  claim if (old self).counts_states() { @counts_states() }
+  claim if (old self).is_firing(handle) { @is_consistent() }
+  claim if (old self).is_metered() and not (old self).is_frozen() and result is some(call) {
+    @has_answered(call, handle.slot, old self)
+  }
 
   process = @processes.at(handle)
   match process.state {
@@ -161,10 +166,16 @@ fn Family.request(edit self, action: Action) -> Bool {
 }
 
 fn Family.perform(edit self, code: Code, handle: Handle, action: Action) {
-  proved require @processes.process_in(handle.slot)?.state == :running
-  claim if (old self).counts_states() { @counts_states() }
+  claim if (old self).is_calling(handle) { @is_consistent() }
+  claim @totals()
+    == if action is :print(_) {
+      (old self).totals()
+    } else {
+      (old self).totals_after(action, handle.slot)
+    }
 
   if action is not :exit { @processes.at(handle).fetch(code) }
+  prove if (old self).is_calling(handle) { @is_calling(handle) }
 
   match action {
     :compute(_) | :print(_) => {}
@@ -176,11 +187,13 @@ fn Family.perform(edit self, code: Code, handle: Handle, action: Action) {
     :exit => return @exit(handle)
   }
 
+  prove if (old self).is_calling(handle) { @is_calling(handle) }
   @run(handle)
 }
 
 fn Family.start_process(edit self, code: Code, program: ProgramId, parent: Handle?) {
-  claim if (old self).counts_states() { @counts_states() }
+  claim if (old self).is_consistent() { @is_consistent() }
+  claim if parent is some(handle) and (old self).is_calling(handle) { @is_calling(handle) }
 
   @history.started += 1
   var process = Process { pid: @history.started, parent, program }
@@ -190,18 +203,25 @@ fn Family.start_process(edit self, code: Code, program: ProgramId, parent: Handl
 }
 
 fn Family.sleep(edit self, handle: Handle, span: Size) {
+  claim if (old self).is_calling(handle) { @is_consistent() }
+
   @running -= 1
   @processes.at(handle).state = :sleeping
+  prove if (old self).is_calling(handle) { @has_true_timers() and @lacks_timer(handle) }
   @set_timer(handle, span)
 }
 
 fn Family.wait(edit self, handle: Handle) {
+  claim if (old self).is_calling(handle) { @is_consistent() }
+
   @running -= 1
   @processes.at(handle).state = :waiting
 }
 
 // Orphans need no new parent. They stay in the family, and so does their usage.
 fn Family.exit(edit self, handle: Handle) {
+  claim if (old self).is_calling(handle) { @is_consistent() }
+
   Process { parent, cpu, .. } = @processes.at(handle)
   @running -= 1
   @history.exited += 1
@@ -224,23 +244,43 @@ fn Family.make_ready(edit self, handle: Handle) {
 fn Family.dispatch(edit self) {
   claim @processes.count == old @processes.count and @processes.pages == old @processes.pages
   claim @spare_timers() == (old self).spare_timers()
-  claim if (old self).counts_states() { @counts_states() and @is_dispatched() }
+  claim if (old self).is_consistent() { @is_consistent() and @is_dispatched() }
 
   while @running < @max_cores {
+    invariant if (old self).is_consistent() { @is_consistent() }
+
     handle = @ready.pop_front() else return
+    @processes.at(handle).due = proof_only(@now())
     edit process = @processes.at(handle)
     if process.state is not :ready { panic("only a ready process is in the queue") }
     process.state = :running
     process.turn_left = @slice
     @running += 1
+    prove if (old self).is_consistent() { @is_calling(handle) }
     @run(handle)
   }
 }
 
-fn Family.run(edit self, handle: Handle) { @set_timer(handle, @processes.at(handle).book_run()) }
+fn Family.run(edit self, handle: Handle) {
+  claim if (old self).is_calling(handle) { @is_consistent() }
 
-fn Family.set_timer(edit self, process: Handle, span: Size) {
-  @timers.push(Timer { due: @now() + span, process }, fires_before)
+  span = @processes.at(handle).book_run()
+  prove if (old self).is_calling(handle) { @has_true_timers() and @lacks_timer(handle) }
+  @set_timer(handle, span)
+}
+
+fn Family.set_timer(edit self, handle: Handle, span: Size) {
+  claim if (old self).has_true_timers() and (old self).lacks_timer(handle) { @has_true_timers() }
+
+  prove if @lacks_timer(handle) {
+    every timer in @timers.items() { timer.process.slot != handle.slot }
+  }
+
+  @processes.at(handle).due = proof_only(@now() + span)
+  @timers.push(Timer { due: @now() + span, process: handle }, fires_before)
+  prove every slot: Size {
+    @timers_for(slot) == (old self).timers_for(slot) + Int(slot == handle.slot)
+  }
 }
 
 // Removes one process of a frozen family, with its pages. The timers all go with the first process,

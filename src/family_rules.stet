@@ -4,7 +4,12 @@ part of family
 pub spec fn Family.is_accounted_for(self) -> Bool {
   @is_metered()
     and @spare_timers() <= 0
-    and (@is_frozen() or (@counts_states() and @is_dispatched()))
+    and (@is_frozen() or (@is_consistent() and @is_dispatched()))
+}
+
+spec fn Family.is_consistent(self) -> Bool {
+  opaque
+  @counts_states() and @has_true_timers() and @is_cpu_balanced()
 }
 
 // The meter's peaks cover every live process and page.
@@ -24,6 +29,43 @@ spec fn Family.counts_states(self) -> Bool {
 // No process is kept waiting, on the family's own clock, for a core that it's allowed.
 spec fn Family.is_dispatched(self) -> Bool { @running == @max_cores or @ready.size == 0 }
 
+// Each timer belongs to a different process, and ends that one's run or sleep.
+spec fn Family.has_true_timers(self) -> Bool {
+  every timer in @timers.items() {
+    @processes.process_in(timer.process.slot) is some(process)
+      and process.state is :running | :sleeping
+      and process.due == timer.due
+  } and every slot: Size { @timers_for(slot) <= 1 }
+}
+
+spec fn Family.timers_for(self, slot: Int) -> Int {
+  @timers.items().count(timer => timer.process.slot == slot)
+}
+
+// This process is running or asleep, and has no timer yet.
+spec fn Family.lacks_timer(self, handle: Handle) -> Bool {
+  @timers_for(handle.slot) == 0
+    and @processes.process_in(handle.slot)?.state is some(:running | :sleeping)
+}
+
+// This process's timer has just fired, or it has just been given a core.
+spec fn Family.is_firing(self, handle: Handle) -> Bool {
+  @is_consistent()
+    and @timers_for(handle.slot) == 0
+    and @processes.process_in(handle.slot) is some(process)
+    and process.due == @now()
+}
+
+spec fn Family.is_calling(self, handle: Handle) -> Bool {
+  @is_firing(handle) and @processes.process_in(handle.slot)?.state == :running
+}
+
+// The processor time that's been charged is what the processes have used, exited or not. A running
+// process has used what it has booked, less the time until its run ends.
+spec fn Family.is_cpu_balanced(self) -> Bool {
+  @meter.used.cpu == @history.exited_cpu + @processes.cpu_less_ends() + @running * @now()
+}
+
 // What a whole family holds now, and all that it has printed.
 spec data Totals { memory: Int, processes: Int, output: Int }
 
@@ -35,10 +77,13 @@ spec fn Family.totals(self) -> Totals {
   }
 }
 
-// The totals once the process with the first timer has taken this action.
-spec fn Family.totals_after(self, action: Action) -> Totals {
+// The slot of the process whose timer is first.
+spec fn Family.first_slot(self) -> Int { @timers.peek()?.process.slot else -1 }
+
+// The totals once the process in this slot has taken this action.
+spec fn Family.totals_after(self, action: Action, slot: Int) -> Totals {
   Totals { memory, processes, output } = @totals()
-  held = @processes.pages_in(@timers.peek()?.process.slot else -1) * 4096
+  held = @processes.pages_in(slot) * 4096
   match action {
     :allocate(pages) => Totals { memory: memory + pages * 4096, processes, output }
     :free => Totals { memory: memory - held, processes, output }
@@ -70,8 +115,8 @@ spec fn Family.is_out_of_time(self) -> Bool {
 
 // A call that fits takes effect in full. One that doesn't has no effect, and the verdict names it,
 // with the total that it would have made.
-spec fn Family.has_answered(self, call: Call, before: Family) -> Bool {
-  wanted = before.totals_after(call.action)
+spec fn Family.has_answered(self, call: Call, slot: Int, before: Family) -> Bool {
+  wanted = before.totals_after(call.action, slot)
   if wanted.first_over(@meter.limits) is some((resource, total)) {
     @totals() == before.totals()
       and @history.refused_call == call
@@ -92,6 +137,12 @@ spec fn Family.has_only_aged(self, before: Family) -> Bool {
       breach.resource is :cpu | :elapsed and breach.reached == @meter.used.at(breach.resource)
     none => true
   }
+}
+
+// Once the last process has exited, the family has been charged just what its processes used.
+pub proof fn Family.is_charged_for_exited(self) {
+  require @is_accounted_for(), @is_gone(), not @is_frozen()
+  claim @meter.used.cpu == @history.exited_cpu
 }
 
 // The peaks rise to what the family holds, and no further.

@@ -23,7 +23,9 @@ pub type Outcome {
   pub readonly left: Census,
 }
   claim @wall == @meter.used.elapsed + @delays.memory_wait + @delays.core_wait + @delays.cleanup
-  claim @meter.breach is not none or @delays.cleanup == 0
+  claim if @meter.breach is none {
+    @delays.cleanup == 0 and @meter.used.cpu == @history.exited_cpu
+  }
 
 pub type Event =
   | started
@@ -179,6 +181,7 @@ pub fn Job.outcome(self, wall: Size) -> Outcome {
   claim result.is_fair(@setup) and result.wall == wall and result.delays == @delays
 
   Job { family, delays, frozen, .. } = self
+  proof if not family.is_frozen() { family.is_charged_for_exited() }
   left = family.census()
   Outcome { meter: family.meter, history: family.history, wall, delays, frozen, left }
 }

@@ -24,10 +24,15 @@ pub data Process {
   work_left: Size = 0,
   turn_left: Size = 0,
   cpu: Size = 0,
+
+  due: ProofOnly<Int> = proof_only(0),  // When that timer fires, on the family's clock.
 }
 
 // Moves on to the program's next action.
 pub fn Process.fetch(edit self, code: Code) {
+  claim @work_left == @action.cost()
+  claim @state == old @state and @cpu == old @cpu and @due == old @due
+
   instructions = code.programs[@program].instructions
   loop {
     instruction = instructions[@next_instruction]

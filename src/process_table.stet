@@ -93,3 +93,13 @@ pub spec fn ProcessTable.running_or_sleeping(self) -> Int {
 
   @slots.count(slot => slot.process is some(process) and process.state is :running | :sleeping)
 }
+
+// The processor time that the live processes have booked, less the times at which the runs end.
+pub spec fn ProcessTable.cpu_less_ends(self) -> Int {
+  claim if @count == 0 { result == 0 }
+
+  @slots.sum(slot => match slot.process {
+    some(process) => process.cpu - if process.state is :running { process.due } else { 0 }
+    none => 0
+  })
+}
