@@ -159,6 +159,8 @@ fn Host.grant_cores(edit self, observe: fn(Size, JobId, Event)) {
   (now, slice) = (@now, @script.machine.slice)
   while @run_queue.first() is some(id) and @job(id).owed.cores <= @free_cores {
     @run_queue.pop_front()
+    prove @places(id) == 0 and @accounted_until(id) == @job(id).queued_at
+    prove every queued in @run_queue.items() { queued != id }
     @job(id).start_turn(now, slice)
     observe(now, id, :granted(@job(id).owed.cores))
     @serve(id)
