@@ -3,7 +3,7 @@ import ./job { Delays }
 import ./meter { Breach }
 import ./model { World }
 import ./script { parse }
-import ./worlds { random_world, script_text }
+import ./worlds { random_crowd, random_world, script_text }
 
 // Runs a script whose lines are separated by semicolons.
 fn run_lines(lines: Str) -> List<Outcome> {
@@ -115,14 +115,35 @@ test "the model is matched on hundreds of cases of each verdict" {
   expect counts.size == 6 and counts.all((_, count) => count >= 200)
 }
 
+// Reruns each submission on an idle machine that's just large enough, and returns the crowd's
+// outcomes.
+fn compare_with_lone_runs(world: World) -> List<Outcome> {
+  outcomes = run_world(world)
+  for id, crowded in outcomes {
+    entry = world.entries[id]
+    idle = World { ..world, cores: entry.cores, memory: max(entry.memory, 1), entries: [entry] }
+    alone = run_world(idle)[0]
+    expect crowded.meter == alone.meter and crowded.history == alone.history
+    expect crowded.frozen == alone.frozen and crowded.delays.cleanup == alone.delays.cleanup
+    expect alone.delays.core_wait == 0 and alone.delays.memory_wait == 0
+  }
+
+  outcomes
+}
+
 test "other submissions never change a verdict or a charge" {
-  for seed in 0..1000 {
-    world = random_world(seed)
-    for id, crowded in run_world(world) {
-      alone = run_world(World { ..world, entries: [world.entries[id]] })[0]
-      expect crowded.meter == alone.meter and crowded.history == alone.history
-      expect crowded.frozen == alone.frozen
-      expect alone.delays.core_wait == 0 and alone.delays.memory_wait == 0
+  for seed in 0..1000 { _ = compare_with_lone_runs(random_world(seed)) }
+}
+
+test "nor does a crowd of hundreds that keeps a submission waiting for seconds" {
+  var long_waits = Map<Text, Int>()
+  for seed in 0..200 {
+    for outcome in compare_with_lone_runs(random_crowd(seed)) {
+      if outcome.delays.core_wait > 1_000_000 {
+        long_waits.increment(outcome.meter.breach?.resource.name else "finished")
+      }
     }
   }
+
+  expect long_waits.size == 6 and long_waits.all((_, count) => count >= 20)
 }

@@ -1,9 +1,10 @@
-// Random scripts. Their numbers are small, so that ties and exact fits are common.
+// Random scripts.
 import random { Rng }
 import ./model { Entry, Step, World }
 
 const program_count = 3
 
+// Its numbers are small, so that ties and exact fits are common, and the model can keep up.
 pub fn random_world(seed: Int) -> World {
   var rng = random.new(seed)
   cores = 1 + rng.below(4)
@@ -20,6 +21,42 @@ pub fn random_world(seed: Int) -> World {
   })
 
   World { cores, memory: 4096 * (12 + rng.below(25)), slice: 1 + rng.below(6), programs, entries }
+}
+
+// Up to 200 submissions on up to 16 cores, with limits of up to 5s.
+pub fn random_crowd(seed: Int) -> World {
+  var rng = random.new(seed)
+  cores = 1 + rng.below(16)
+  programs = List.filled_by(program_count, _ => {
+    stretched(edit rng, random_steps(edit rng, rng.below(7), 0))
+  })
+
+  entries = List.filled_by(20 + rng.below(181), _ => Entry {
+    program: rng.below(program_count),
+    arrival: rng.below(2_000_000),
+    cores: 1 + rng.below(cores),
+    cpu: rng.below(3_000_000),
+    elapsed: rng.below(5_000_000),
+    memory: 4096 * rng.below(100),
+    processes: 1 + rng.below(40),
+    output: rng.below(200),
+  })
+
+  slice = 5000 + rng.below(50_000)
+  World { cores, memory: 4096 * (100 + rng.below(2000)), slice, programs, entries }
+}
+
+// Makes times up to 100,000 times as long. An endless loop, or chain of spawns, computes as it
+// goes, or it would make millions of calls before it reached a limit.
+fn stretched(edit rng: Rng, steps: [Step]) -> List<Step> {
+  steps.map(step => match step {
+    :compute(time) => :compute(time * (1 + rng.below(100_000)))
+    :sleep(time) => :sleep(time * (1 + rng.below(100_000)))
+    :repeat(times, body) => :repeat(times, stretched(edit rng, body))
+    :forever(body) => :forever(stretched(edit rng, body) + [Step.compute(20_000)])
+    :spawn(_) => :repeat(1, [:compute(5000), step])
+    else => step
+  })
 }
 
 fn random_steps(edit rng: Rng, count: Int, depth: Int) -> List<Step> {
