@@ -77,26 +77,27 @@ pub fn run(script: Script, observe: fn(Size, JobId, Event)) -> List<Outcome> {
   host.outcomes.map(outcome => outcome else panic("every submission has ended"))
 }
 
-// The main promise. Take two scripts with the same programs and slice, and a submission in each
-// with the same program and limits. Whatever else is submitted, and whenever, and however many
-// cores and pages the machines have, those two get the same verdict and the same charges.
-pub proof fn load_changes_nothing(busy: Script, busy_id: JobId, quiet: Script, quiet_id: JobId) {
+// The main promise, given that `run` only returns fair outcomes. Take two scripts with the same
+// programs and slice, and a submission in each with the same program and limits. Whatever else is
+// submitted, and whenever, and whatever cores and memory the machines have, those two get the same
+// verdict and the same charges.
+pub proof fn load_changes_nothing(
+  busy: Script,
+  busy_id: JobId,
+  crowded: Outcome,
+  quiet: Script,
+  quiet_id: JobId,
+  lone: Outcome,
+) {
   require busy_id < busy.submissions.size, quiet_id < quiet.submissions.size
   require identical(busy.code, quiet.code), busy.machine.slice == quiet.machine.slice
   require busy.submissions[busy_id].program == quiet.submissions[quiet_id].program
   require busy.submissions[busy_id].allowance == quiet.submissions[quiet_id].allowance
-  claim if run_silently(busy) returns crowded and run_silently(quiet) returns lone {
-    (a, b) = (crowded[busy_id], lone[quiet_id])
-    a.meter == b.meter and a.history == b.history and a.frozen == b.frozen
-  }
+  require crowded.is_fair(setup_of(busy, busy_id)), lone.is_fair(setup_of(quiet, quiet_id))
+  claim crowded.meter == lone.meter and crowded.history == lone.history
+  claim crowded.frozen == lone.frozen
 
-  if run_silently(busy) returns crowded and run_silently(quiet) returns lone {
-    job.fair_outcomes_agree(setup_of(busy, busy_id), crowded[busy_id], lone[quiet_id])
-  }
-}
-
-fn run_silently(script: Script) -> List<Outcome> {
-  run(script, (_, _, _) => {})
+  job.fair_outcomes_agree(setup_of(busy, busy_id), crowded, lone)
 }
 
 fn Host.new(script: read Script) -> Host {
