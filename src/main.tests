@@ -63,6 +63,34 @@ test "--trace shows the freeze, and then the removals" with scenarios {
   })
 }
 
+test "--trace shows every kind of call, and a wait for a core" with scenarios {
+  script = "machine cores=1; program hog; compute 1.5ms; end; submit ben hog;"
+    + "program p; allocate 5KiB; print 3B; free; sleep 2s; end; submit ana p"
+  expected = """
+    0.000000 ben: started
+    0.000000 ben: needs 1 core
+    0.000000 ana: started
+    0.000000 ana: needs 1 core
+    0.000000 ben: gets 1 core
+    0.001500 ben: process 1 has computed for 1.5ms
+    0.001500 ben: process 1 exits
+    0.001500 ben: gone
+    0.001500 ana: gets 1 core
+    0.001501 ana: process 1 asks to allocate 8KiB
+    0.001502 ana: process 1 asks to print 3B
+    0.001503 ana: process 1 frees its memory
+    0.001504 ana: process 1 sleeps for 2s
+    2.001504 ana: process 1 exits
+    2.001504 ana: gone
+
+    ben: finished within its limits
+    """
+
+  with_tool(() => {
+    expect run_command("--trace", input: script.replace(";", "\n")).stdout.starts_with(expected)
+  })
+}
+
 test "--alone gives the same charges, without the waiting" with scenarios {
   expected = """
     ana: finished within its limits
