@@ -32,6 +32,30 @@ END
 expect_line '  frozen     1,000,000 processes, 0 pages, 0 timers'
 expect_line '  left       0 processes, 0 pages, 0 timers'
 
+# A million children that are all alive at once, and then print, free and exit by themselves. The
+# family uses exactly its limits of cpu, memory, processes and output.
+timeout 120 "$PROGRAM" > out <<'END'
+program child
+  allocate 4KiB
+  sleep 10s
+  print 1B
+  free
+end
+program parent
+  repeat 1000000
+    spawn child
+  end
+  wait
+end
+submit ana parent cpu=5000001us elapsed=60s processes=1000001 memory=4000000KiB output=1000000B
+END
+expect_line 'ana: finished within its limits'
+expect_line '  memory     4000000KiB of 4000000KiB at the peak'
+expect_line '  processes  1000001 of 1000001 at the peak'
+expect_line '  output     1000000B of 1000000B'
+expect_line '  family     1000001 started, 1000001 exited after using 5.000001s of cpu'
+expect_line '  left       0 processes, 0 pages, 0 timers'
+
 # A hundred thousand submissions at once, each using exactly its limits.
 awk 'BEGIN {
   print "limits cpu=100ms elapsed=100ms memory=4KiB"
