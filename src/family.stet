@@ -118,7 +118,7 @@ pub fn Family.step(edit self, code: Code) -> Call? {
   timer = try @timers.pop(fires_before)
   prove if (old self).is_accounted_for() { @is_firing(timer.process) }
   call = @fire(code, timer.process)
-  @dispatch()
+  if not @ready.is_empty() { @dispatch() }
   call
 }
 
@@ -261,7 +261,7 @@ fn Family.dispatch(edit self) {
   }
 }
 
-fn Family.run(edit self, handle: Handle) {
+inline fn Family.run(edit self, handle: Handle) {
   claim if (old self).is_calling(handle) { @is_consistent() }
 
   span = @processes.at(handle).book_run()

@@ -29,7 +29,7 @@ pub data Process {
 }
 
 // Moves on to the program's next action.
-pub fn Process.fetch(edit self, code: Code) {
+pub inline fn Process.fetch(edit self, code: Code) {
   claim @work_left == @action.cost()
   claim @state == old @state and @cpu == old @cpu and @due == old @due
 
