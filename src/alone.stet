@@ -59,5 +59,7 @@ pub spec fn Setup.stops_at(
 pub proof fn Setup.stays_stopped(self, steps: Int, later: Int) {
   require 0 <= steps < later
   require @after(steps) is some(family) and (family.is_frozen() or family.is_gone())
+
+  about @after(steps), @after(later)
   claim @after(later) is none
 }

@@ -41,6 +41,7 @@ pub type Family {
   claim every pub method {
     if (old self).is_accounted_for() { @is_accounted_for() }
   }
+  claim every pub method { @max_cores == old @max_cores }
 
 pub fn Family.new(code: Code, program: ProgramId, allowance: Allowance, slice: Positive) -> Family {
   claim result.is_accounted_for() and result.meter.limits == allowance.limits

@@ -1,4 +1,4 @@
-// The terms that a family's claims use. None of this runs, and the code shares none of it.
+// The terms that a family's claims use. None of this is built into the program.
 part of family
 
 pub spec fn Family.is_accounted_for(self) -> Bool {

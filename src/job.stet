@@ -88,18 +88,6 @@ pub spec fn Outcome.is_fair(self, setup: Setup?) -> Bool {
 pub proof fn fair_outcomes_agree(setup: Setup?, a: Outcome, b: Outcome) {
   require a.is_fair(setup), b.is_fair(setup)
   claim a.meter == b.meter and a.history == b.history and a.frozen == b.frozen
-
-  if setup is some(known) {
-    prove every steps: Steps {
-      every later: Steps {
-        if 0 <= steps.count < later.count
-            and known.after(steps.count) is some(family)
-            and (family.is_frozen() or family.is_gone()) {
-          known.after(later.count) is none
-        }
-      }
-    }
-  }
 }
 
 pub fn Job.new(script: Script, id: JobId, now: Size) -> Job {
