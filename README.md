@@ -82,23 +82,50 @@ takes about 30 ns to simulate. A fork bomb of a million processes takes 0.4 s an
 
 ## What's proved
 
+These hold for every script, once it has been read. They're about runs that finish: that a run
+never panics or hangs is only tested.
+
+**Load** (src/host.stet, src/job.stet and src/alone.stet)
+- Other submissions never change a verdict or a charge. Given the same programs, limits and slice, a
+  submission gets the same verdict, usage and `family` and `frozen` figures, whatever else is
+  submitted, whenever it arrives, and whatever cores and memory the machine has. `--alone` keeps all
+  three the same. Adding or removing *programs* is outside the proof, since that renumbers lines.
+- Waiting for a core or for memory never counts as elapsed time, which is that of a run that never
+  waited. Wall time is exactly the elapsed time plus those waits and the cleanup.
+
+**Totals** (src/family.stet and src/family_rules.stet)
+- A family is charged one core for each running process, and runs as many of its ready processes as
+  its `cores` allows. A family that finishes has been charged just what its processes used between
+  them, however early they exited.
+- Each call changes the family's memory, processes and output by just its own amount, whichever
+  descendant makes it, and nothing else changes them before cleanup. Memory and processes equal
+  what a walk of the live processes would find, and the peaks are the most that those have been.
+- A call is refused exactly when it would take one of those totals over its limit. It then changes
+  none of them, and the verdict has that call, that limit and that total.
 - A time limit is reported exactly when a charge takes the total past it. If both are passed in one
-  microsecond, the one that ran out first is named.
-- The meter refuses a total of memory, processes or output exactly when it's over the limit, and
-  names that limit and that total.
-- A family's live processes, and the pages that they hold between them, never exceed its limits.
-- A step charges exactly the cores and time that the family asked for. Nothing else in it, such as
-  a child's exit, changes the family's processor time or elapsed time.
-- Each removal from a frozen family takes away one process, and changes no charge or verdict.
-- A family with no processes left has no pages, and no timers on its clock.
+  microsecond, the one that ran out first is named. No call is made after that.
+
+**Cleanup**
+- A family's verdict and charges stay as they were when it was frozen.
+- Every submission ends with no processes, no pages and no timers on its clock.
+
+**Reports** (src/report.stet)
+- A submission is only called stopped if it went over the limit that's named. The host is blamed
+  exactly when it finished, and its waits took the wall time over its elapsed limit.
+- The parts of the `wall` line add up. These two proofs stop before the figures are put into words.
 
 ## What's only tested or checked
 
-- That load never changes a verdict or a charge is tested, by running each submission of 1,000
-  random scripts both alone and in its crowd.
-- What a family asks for, its output total, the order of events, the freeze, and the host's
-  scheduling are compared with a plain model that ticks every microsecond, on 3,000 random scripts.
-- Constant time isn't proved. The checks have no loops, and a test runs a million processes.
-- Reading scripts and wording verdicts are tested by examples.
-- Every run checks that no frozen family takes a step, that wall time equals elapsed time plus the
-  delays, and that the host gets all of its cores and memory back.
+- That a process follows its program, how long each run and sleep lasts, the order of events, and
+  who gets a core or memory next, are compared with a plain model that ticks every microsecond, on
+  3,000 random scripts.
+- Every word of a report is compared with one made from that model, on 1,000 scripts. The two share
+  the spelling of amounts, which is tested by reading it back.
+- Each submission of 1,000 small scripts, and of 200 crowds of up to 200 with limits of seconds, is
+  rerun from a script that has no other submission.
+- Constant time isn't proved. test/constant_time.sh counts the instructions that each kind of call,
+  an exit and a removal take, in families of 1,024 and of 16,384. They may grow by 5%, or by 25%
+  where every process has a timer. It's skipped without Valgrind. test/scale.sh runs families of a
+  million, under a timeout.
+- Reading scripts and wording the trace are tested by examples.
+- Every run checks that the host never lends more cores or memory than it has, and gets them all back.
