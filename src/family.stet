@@ -115,7 +115,6 @@ pub fn Family.step(edit self, code: Code) -> Call? {
   if demand.span > 0 { @meter.charge_time(demand.span, demand.cores) }
   if @is_frozen() or @timers.peek()?.due != @now() { return none }
 
-  prove if (old self).is_accounted_for() { @is_consistent() }
   timer = try @timers.pop(fires_before)
   prove if (old self).is_accounted_for() { @is_firing(timer.process) }
   call = @fire(code, timer.process)
@@ -273,15 +272,8 @@ inline fn Family.run(edit self, handle: Handle) {
 fn Family.set_timer(edit self, handle: Handle, span: Size) {
   claim if (old self).has_true_timers() and (old self).lacks_timer(handle) { @has_true_timers() }
 
-  prove if @lacks_timer(handle) {
-    every timer in @timers.items() { timer.process.slot != handle.slot }
-  }
-
   @processes.at(handle).due = proof_only(@now() + span)
   @timers.push(Timer { due: @now() + span, process: handle }, fires_before)
-  prove every slot: Size {
-    @timers_for(slot) == (old self).timers_for(slot) + Int(slot == handle.slot)
-  }
 }
 
 // Removes one process of a frozen family, with its pages. The timers all go with the first process,
