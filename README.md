@@ -89,7 +89,7 @@ never panics or hangs is only tested.
 - Other submissions never change a verdict or a charge. Given the same programs, limits and slice, a
   submission gets the same verdict, usage and `family` and `frozen` figures, whatever else is
   submitted, whenever it arrives, and whatever cores and memory the machine has. `--alone` keeps all
-  three the same. Adding or removing *programs* is outside the proof, since that renumbers lines.
+  three the same. An edit that renumbers the script's lines or programs is outside the proof.
 - Waiting for a core or for memory never counts as elapsed time, which is that of a run that never
   waited. Wall time is exactly the elapsed time plus those waits and the cleanup.
 
