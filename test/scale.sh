@@ -65,6 +65,17 @@ awk 'BEGIN {
 timeout 120 "$PROGRAM" crowd > out
 [ "$(grep -c ': finished within its limits' out)" = 100000 ]
 
+# A million calls, from inside 300,000 nested loops.
+awk 'BEGIN {
+  print "submit fay nest\nprogram nest\nforever"
+  for (i = 0; i < 300000; i++) print "repeat 1"
+  print "free"
+  for (i = 0; i < 300000; i++) print "end"
+  print "end\nend"
+}' > nest
+timeout 120 "$PROGRAM" nest > out
+expect_line 'fay: stopped by the cpu limit of 1s: the total reached 1.000001s'
+
 # The largest amounts that a script can give.
 timeout 120 "$PROGRAM" > out <<'END'
 machine cores=1125899906842624 memory=1048576GiB slice=1125899906842624us
