@@ -16,3 +16,43 @@ test "a process that starts inside a thousand loops doesn't hold a thousand coun
   process.fetch(parsed.code)
   expect process.repeats_left.size <= 1
 }
+
+type Times = Int where 1 <= it <= 3
+
+// One loop of a nest. It may have a print before the loop that it holds, and one after.
+type Level { times: Times?, prints_before: Bool, prints_after: Bool }
+
+test "in any nest, a process acts in order, and has paid for the counts it holds" (
+  levels: List<Level>,
+) {
+  action_count = 200
+  var body = "free\n", expected: List<Action> = [:free]
+  for depth, level in levels {
+    size = depth + 1
+    if level.prints_before {
+      body = "print {size}B\n{body}"
+      expected.insert(0, :print(size))
+    }
+
+    if level.prints_after {
+      body.add("print {size}B\n")
+      expected.push(:print(size))
+    }
+
+    body = (level.times.map(times => "repeat {times}") else "forever") + "\n{body}end\n"
+    pass = copy expected
+    for _ in 1..(level.times else action_count) { expected.extend(pass) }
+    expected.truncate(action_count)
+  }
+
+  expected.push(:exit)
+  parsed = script.parse("program p\n{body}end\nsubmit a p")
+  var process = Process { pid: 1, parent: none, program: parsed.submissions[0].program }
+  for taken, action in expected.first_items(action_count) {
+    process.fetch(parsed.code)
+    expect process.action == action
+
+    // Each further count takes twice as many actions, which the cpu limit does cover.
+    expect process.repeats_left.size <= u64(taken).bit_width()
+  }
+}

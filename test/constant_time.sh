@@ -1,7 +1,7 @@
 #!/bin/sh
-# Checks that an event costs no more in a large family. The same 16,384 children do the same things,
-# first in 16 families and then in one, and Valgrind counts the instructions. Unlike a time, that
-# count doesn't depend on how busy this machine is.
+# Checks that an event costs no more in a large family, or deep inside loops. The same 16,384
+# children do the same things, first in 16 families and then in one, and Valgrind counts the
+# instructions. Unlike a time, that count doesn't depend on how busy this machine is.
 set -eu
 
 if ! command -v valgrind > /dev/null; then
@@ -52,3 +52,28 @@ calls='allocate 4KiB; sleep 1s; print 1B; free; compute 1ms'
 expect_growth 25 "$calls" wait cores=1 finished
 expect_growth 25 "$calls" wait cores=$children finished
 expect_growth 25 'allocate 4KiB; sleep 1000s' wait cores=1 'stopped by the elapsed limit'
+
+# nest DEPTH LOOP
+nest() {
+  awk -v depth="$1" -v loop="$2" 'BEGIN {
+    for (i = 0; i < depth; i++) printf "%s;", loop
+    printf "print 1B"
+    for (i = 0; i < depth; i++) printf ";end"
+  }'
+}
+
+# expect_free_nesting LOOP VERDICT
+# Each script has both programs, so that it takes as long to read.
+expect_free_nesting() {
+  few=$(nest 20 "$1")
+  many=$(nest 500 "$1")
+  shallow=$(count_instructions 1 "$few; end; program unused; $many" wait output=64KiB "$2")
+  deep=$(count_instructions 1 "$many; end; program unused; $few" wait output=64KiB "$2")
+  echo "$1: $shallow instructions 20 deep, and $deep 500 deep"
+  [ $((deep * 100)) -le $((shallow * 105)) ] || { echo "that's over 5% more"; exit 1; }
+}
+
+expect_free_nesting 'repeat 1' finished
+for loop in 'repeat 2' 'repeat 1000' forever; do
+  expect_free_nesting "$loop" 'stopped by the output limit'
+done
