@@ -1,10 +1,10 @@
 // Turns a script's `program` blocks into instructions, a line at a time.
-import ./code { Action, Code, Instruction, Program, ProgramId }
+import ./code { Action, Code, Instruction, Program, ProgramId, Several }
 import ./line { Line, Mistake }
 import ./units { page_bytes }
 
 // A program or a loop whose `end` is still to come.
-type Block { program: ProgramId, line: Size, top: Size, closer: Instruction }
+type Block { program: ProgramId, line: Size, top: Size, closer: Instruction? }
 
 type Mention { program: ProgramId, line: Size }
 
@@ -52,14 +52,15 @@ pub fn Assembler.add_line(edit self, line: Line) {
       @open_blocks.push(Block { ..block, line: line.number, top, closer: :jump(top) })
     }
     ["repeat", times] => {
-      instructions.push(:begin_repeat(line.positive(times, :count)))
+      // A loop that runs once is just its body.
       top = instructions.size
-      @open_blocks.push(Block { ..block, line: line.number, top, closer: :end_repeat(top) })
+      closer = Several.of(line.positive(times, :count)).map(count => Instruction.repeat(top, count))
+      @open_blocks.push(Block { ..block, line: line.number, top, closer })
     }
     ["end"] => {
       is_loop = @open_blocks.size > 1
       if is_loop and instructions.size == block.top { fail line.mistake("a loop can't be empty") }
-      instructions.push(block.closer)
+      if block.closer is some(closer) { instructions.push(closer) }
       @open_blocks.pop()
     }
     else => {

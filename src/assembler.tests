@@ -7,14 +7,8 @@ fn assemble(body: Str) -> List<Instruction> {
 }
 
 test "nested loops become jumps" {
-  expect assemble("forever; repeat 3; compute 2ms # think; end; wait; end; end") == [
-    :begin_repeat(3),
-    :act(:compute(2000), 4),
-    :end_repeat(1),
-    :act(:wait, 6),
-    :jump(0),
-    :act(:exit, 1),
-  ]
+  expect assemble("forever; repeat 3; compute 2ms # think; end; wait; end; end")
+    == [:act(:compute(2000), 4), :repeat(0, 3), :act(:wait, 6), :jump(0), :act(:exit, 1)]
 }
 
 test "memory is allocated in whole pages" {
@@ -24,6 +18,7 @@ test "memory is allocated in whole pages" {
 
 test "a loop that would take no time is refused" {
   expect assemble("forever; end; end") fails Mistake { line: 3, message: "a loop can't be empty" }
+  expect assemble("forever; repeat 1; end; end; end") fails Mistake { line: 4, .. }
   expect assemble("forever; compute 0s; end; end") fails Mistake { line: 3, .. }
   expect assemble("forever; repeat 0; wait; end; end; end") fails Mistake { line: 3, .. }
 }

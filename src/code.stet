@@ -1,5 +1,5 @@
 // The instructions that simulated processes run.
-import ./units { Positive }
+import ./units { Positive, max_amount }
 
 pub type ProgramId = index of Code.programs
 
@@ -13,12 +13,11 @@ pub type Action =
   | wait
   | exit
 
-// Loops are flattened into jumps. Every loop holds an action, so no process spins free of charge.
-pub type Instruction =
-  | act(Action, line: Size)
-  | begin_repeat(times: Positive)
-  | end_repeat(top: Size)
-  | jump(top: Size)
+pub type Several = Int where 2 <= it <= max_amount
+
+// A loop is just a jump at its end. Loops aren't charged for, so they mustn't make work of their
+// own: each holds an action, takes nothing to enter, and jumps back at least as often as it ends.
+pub type Instruction = act(Action, line: Size) | repeat(top: Size, times: Several) | jump(top: Size)
 
 pub data Program { name: Text, instructions: List<Instruction> = [] }
 pub data Code { programs: List<Program> = [] }

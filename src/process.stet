@@ -9,6 +9,9 @@ pub data Handle { pid: Pid, slot: Size }
 
 pub type State = ready | running | sleeping | waiting
 
+// The passes that a `repeat` has left. `end` is the position just after its instruction.
+pub data Countdown { end: Size, passes: Size }
+
 pub data Process {
   pid: Pid,
   parent: Handle?,
@@ -16,7 +19,7 @@ pub data Process {
   state: State = :ready,
   live_children: Size = 0,
   next_instruction: Size = 0,
-  repeats_left: List<Size> = [],  // One count for each `repeat` that the process is inside.
+  repeats_left: List<Countdown> = [],  // For each open `repeat` that's past its first pass.
   action: Action = :exit,
   line: Size = 0,
 
@@ -44,9 +47,12 @@ pub inline fn Process.fetch(edit self, code: Code) {
         @work_left = action.cost()
         return
       }
-      :begin_repeat(times) => @repeats_left.push(times)
-      :end_repeat(top) => {
-        edit left = @repeats_left[@repeats_left.size - 1]
+      :repeat(top, times) => {
+        if @repeats_left.last()?.end != @next_instruction {
+          @repeats_left.push(Countdown { end: @next_instruction, passes: times })
+        }
+
+        edit left = @repeats_left[@repeats_left.size - 1].passes
         left -= 1
         if left > 0 { @next_instruction = top } else { @repeats_left.pop() }
       }
