@@ -81,6 +81,12 @@ pub fn Family.demand(self) -> Demand {
         == min(@max_cores, @processes.count_in(:running) + @processes.count_in(:ready))
   }
 
+  // It never asks for a microsecond that would begin past a time limit, and only asks for no time
+  // if a timer is due.
+  claim @meter.used.cpu + (result.span - 1) * result.cores <= @meter.limits.cpu
+  claim @meter.used.elapsed + (result.span - 1) <= @meter.limits.elapsed
+  claim (result.span == 0) == (@timers.peek()?.due == @meter.used.elapsed)
+
   timer = @timers.peek() else panic("a live family has a process that's running or asleep")
 
   // What's due already takes no time. So an empty program doesn't queue for a core.
@@ -99,6 +105,10 @@ pub fn Family.step(edit self, code: Code) -> Call? {
   claim @meter.used.cpu == old @meter.used.cpu + owed.span * owed.cores
   claim @meter.used.elapsed == old @meter.used.elapsed + owed.span
   claim @meter.limits == old @meter.limits
+
+  // A runaway gets at most one microsecond more than its limits, on each core that it's allowed.
+  claim @meter.used.elapsed <= @meter.limits.elapsed + 1
+  claim if (old self).is_accounted_for() { @meter.used.cpu <= @meter.limits.cpu + @max_cores }
 
   // A call is made exactly when it has been paid for within the time limits.
   claim result == if @is_out_of_time() { none } else { (old self).call_due_at(@now()) }
