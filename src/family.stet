@@ -306,6 +306,9 @@ pub fn Family.reap(edit self) -> Pid {
 pub data Census { processes: Size, pages: Size, timers: Size }
 
 pub fn Family.census(self) -> Census {
+  // It misses nothing, so a census of zeros means that nothing is left.
+  claim result.processes == @processes.count_by_walking()
+  claim result.pages == @processes.pages_by_walking() and result.timers == @timers.items().size
   claim if @is_accounted_for() and @is_gone() {
     result == Census { processes: 0, pages: 0, timers: 0 }
   }

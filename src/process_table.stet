@@ -82,6 +82,12 @@ pub spec fn ProcessTable.pages_in(self, slot: Int) -> Int {
   if 0 <= slot < @slots.size { @slots[slot].pages } else { 0 }
 }
 
+pub spec fn ProcessTable.count_by_walking(self) -> Int {
+  @slots.count(slot => slot.process is not none)
+}
+
+pub spec fn ProcessTable.pages_by_walking(self) -> Int { @slots.sum(slot => slot.pages) }
+
 pub spec fn ProcessTable.count_in(self, state: State) -> Int {
   claim result >= 0
 
