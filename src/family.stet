@@ -121,6 +121,13 @@ pub fn Family.step(edit self, code: Code) -> Call? {
     }
   }
 
+  // Only a process's own calls change what it holds, so nobody can free another's pages.
+  claim if result is some(call) and not @is_frozen() {
+    @has_moved_only_own_pages(call.action, (old self).first_slot(), old self)
+  } else {
+    @has_same_pages(old self)
+  }
+
   demand = @demand()
   if demand.span > 0 { @meter.charge_time(demand.span, demand.cores) }
   if @is_frozen() or @timers.peek()?.due != @now() { return none }
@@ -140,6 +147,12 @@ fn Family.fire(edit self, code: Code, handle: Handle) -> Call? {
   claim if (old self).is_firing(handle) { @is_consistent() }
   claim if (old self).is_metered() and not (old self).is_frozen() and result is some(call) {
     @has_answered(call, handle.slot, old self)
+  }
+
+  claim if result is some(call) and not @is_frozen() {
+    @has_moved_only_own_pages(call.action, handle.slot, old self)
+  } else {
+    (old self).is_frozen() or @has_same_pages(old self)
   }
 
   process = @processes.at(handle)
@@ -183,6 +196,8 @@ fn Family.perform(edit self, code: Code, handle: Handle, action: Action) {
     } else {
       (old self).totals_after(action, handle.slot)
     }
+
+  claim @has_moved_only_own_pages(action, handle.slot, old self)
 
   if action is not :exit { @processes.at(handle).fetch(code) }
   prove if (old self).is_calling(handle) { @is_calling(handle) }
@@ -254,6 +269,7 @@ fn Family.make_ready(edit self, handle: Handle) {
 fn Family.dispatch(edit self) {
   claim @processes.count == old @processes.count and @processes.pages == old @processes.pages
   claim @spare_timers() == (old self).spare_timers()
+  claim @has_same_pages(old self)
   claim if (old self).is_consistent() { @is_consistent() and @is_dispatched() }
 
   while @running < @max_cores {

@@ -94,6 +94,24 @@ spec fn Family.totals_after(self, action: Action, slot: Int) -> Totals {
   }
 }
 
+// The process in the caller's slot holds what its action leaves it, and the others what they did.
+spec fn Family.has_moved_only_own_pages(self, action: Action, caller: Int, before: Family) -> Bool {
+  held = before.processes.pages_in(caller)
+  left = match action {
+    :allocate(pages) => held + pages
+    :free | :exit => 0
+    :compute(_) | :sleep(_) | :print(_) | :spawn(_) | :wait => held
+  }
+
+  @processes.pages_in(caller) == left and every slot: Size {
+    slot == caller or @processes.pages_in(slot) == before.processes.pages_in(slot)
+  }
+}
+
+spec fn Family.has_same_pages(self, before: Family) -> Bool {
+  every slot: Size { @processes.pages_in(slot) == before.processes.pages_in(slot) }
+}
+
 spec fn Totals.first_over(self, limits: Amounts) -> (Resource, Int)? {
   if @memory > limits.memory { return (:memory, @memory) }
   if @processes > limits.processes { return (:processes, @processes) }
