@@ -28,5 +28,13 @@ expect_text err 'line 1: expected machine'
 expect_exit 2 "$PROGRAM" missing
 expect_text err 'no such file or folder'
 
+on_full_disk() { "$@" > /dev/full; }
+if [ -c /dev/full ]; then
+  expect_exit 3 on_full_disk "$PROGRAM" script
+  expect_text err 'the output is incomplete'
+  expect_exit 3 on_full_disk "$PROGRAM" script --trace
+  expect_text err 'the output is incomplete'
+fi
+
 expect_exit 0 "$PROGRAM" --help
 expect_text out usage
