@@ -53,6 +53,13 @@ test "memory is totaled over the processes that hold it at once" {
     == Breach { resource: :memory, reached: 16 << 10 }
 }
 
+test "a process whose last act was a sleep keeps its memory until it has a core to exit on" {
+  main = "spawn child; sleep 10us; compute 500us; allocate 8KiB"
+  (cores, breach) = each((1, some(Breach { resource: :memory, reached: 16 << 10 })), (2, none))
+  family = run_family("memory=12KiB cores={cores}", main, "allocate 8KiB; sleep 100us")
+  expect family.meter.breach == breach
+}
+
 test "more cores shorten the elapsed time, and not the processor time" {
   (cores, elapsed) = each((1, 20_002), (2, 10_002))
   used = run_family("cores={cores}", "spawn child; spawn child", "compute 10ms").meter.used

@@ -1,4 +1,4 @@
-import ./family { Census }
+import ./family { Census, History }
 import ./job { Delays }
 import ./meter { Breach }
 import ./model { World }
@@ -53,6 +53,17 @@ test "narrow families don't starve a wide one" {
   )
 
   expect outcomes[2].wall == 19_001
+}
+
+test "in its own turn, a family takes an idle core ahead of one that's waiting for more" {
+  outcomes = run_lines(
+    "machine cores=3; limits cores=2; program work; compute 5ms; end;"
+      + "program late; compute 1ms; spawn work; compute 5ms; end; submit a late;"
+      + "program brief; compute 2ms; end; submit b brief;"
+      + "program wide; spawn work; compute 5ms; end; submit c wide"
+  )
+
+  expect outcomes.map(outcome => outcome.delays.core_wait) == [0, 0, 6000]
 }
 
 test "a runaway is frozen first, and gives up its core while it's removed" {
@@ -146,4 +157,19 @@ test "nor does a crowd of hundreds that keeps a submission waiting for seconds" 
   }
 
   expect long_waits.size == 6 and long_waits.all((_, count) => count >= 20)
+}
+
+test "a newcomer whose program renumbers the script only moves the line that a verdict names" {
+  newcomer = "program other; spawn p2; spawn p1; end"
+  for seed in 0..1000 {
+    text = script_text(random_world(seed))
+    renumbered = run_lines("{newcomer}; {text}; submit other other memory=4KiB cpu=50us")
+    for id, before in run_lines(text) {
+      after = renumbered[id]
+      expect after.meter == before.meter and after.frozen == before.frozen
+      expect after.history == History { ..before.history, refused_call: after.history.refused_call }
+      expect after.history.refused_call.map(call => (call.pid, call.line - 4))
+        == before.history.refused_call.map(call => (call.pid, Int(call.line)))
+    }
+  }
 }
