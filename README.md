@@ -36,7 +36,8 @@ These are two of the example's seven verdicts:
 `frozen` is what the family had when it was stopped, and `left` is what it had after cleanup.
 
 With no file, the script is read from standard input. The exit code is 0 whatever the verdicts, 1
-for a mistake in the script, 2 for a wrong option or an unreadable file, and 3 if output was lost.
+for a mistake in the script, 2 for a wrong option or an unreadable file, and 3 if the verdicts
+couldn't be written. A reader that goes away, as `head` does, ends it with 141.
 
 ## Scripts
 
@@ -78,7 +79,8 @@ one freezes the family at once, and the host then removes its processes one at a
 
 Limit checks take constant time, and finding the next timer takes logarithmic time. A kernel call
 takes about 30 ns to simulate. A fork bomb of a million processes takes 0.4 s and 150 MB, and
-100,000 submissions that each compute for a second take 2 s.
+100,000 submissions that each compute for a second take 2 s. A run takes longer with more calls and
+more slices, but not with deeper loops.
 
 ## What's proved
 
@@ -100,14 +102,18 @@ never panics or hangs is only tested.
 - Each call changes the family's memory, processes and output by just its own amount, whichever
   descendant makes it, and nothing else changes them before cleanup. Memory and processes equal
   what a walk of the live processes would find, and the peaks are the most that those have been.
+- A process's memory only changes by its own `allocate`, `free` or exit, until cleanup.
 - A call is refused exactly when it would take one of those totals over its limit. It then changes
   none of them, and the verdict has that call, that limit and that total.
 - A time limit is reported exactly when a charge takes the total past it. If both are passed in one
   microsecond, the one that ran out first is named. No call is made after that.
+- A family passes its elapsed limit by at most 1us, and its cpu limit by at most 1us for each core
+  that it's allowed.
 
 **Cleanup**
 - A family's verdict and charges stay as they were when it was frozen.
-- Every submission ends with no processes, no pages and no timers on its clock.
+- Every submission ends with no processes, no pages and no timers on its clock. The `frozen` and
+  `left` figures count every one that the family has.
 
 **Reports** (src/report.stet)
 - A submission is only called stopped if it went over the limit that's named. The host is blamed
@@ -122,10 +128,11 @@ never panics or hangs is only tested.
 - Every word of a report is compared with one made from that model, on 1,000 scripts. The two share
   the spelling of amounts, which is tested by reading it back.
 - Each submission of 1,000 small scripts, and of 200 crowds of up to 200 with limits of seconds, is
-  rerun from a script that has no other submission.
+  rerun from a script that has no other submission. Another test adds a program that renumbers the
+  lines and programs of those 1,000.
 - Constant time isn't proved. test/constant_time.sh counts the instructions that each kind of call,
   an exit and a removal take, in families of 1,024 and of 16,384. They may grow by 5%, or by 25%
-  where every process has a timer. It's skipped without Valgrind. test/scale.sh runs families of a
-  million, under a timeout.
+  where every process has a timer. It also compares loops 20 and 500 deep. It's skipped without
+  Valgrind. test/scale.sh runs families of a million, and loops 300,000 deep, under a timeout.
 - Reading scripts and wording the trace are tested by examples.
 - Every run checks that the host never lends more cores or memory than it has, and gets them all back.

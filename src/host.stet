@@ -155,7 +155,7 @@ fn Host.admit(edit self, observe: fn(Size, JobId, Event)) {
   }
 }
 
-// Nobody passes the head of the queue, so narrow families can't starve a wide one.
+// Nobody starts a turn before the head of the queue, so narrow families can't starve a wide one.
 fn Host.grant_cores(edit self, observe: fn(Size, JobId, Event)) {
   (now, slice) = (@now, @script.machine.slice)
   while @run_queue.first() is some(id) and @job(id).owed.cores <= @free_cores {
