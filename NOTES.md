@@ -1,24 +1,14 @@
 # Notes
 
 ## Open questions
-- **What is "waiting for a core" when a family has several processes?** If one runs or sleeps while
-  its sibling waits, load reorders them, which can change their peak memory and so their verdict.
-  So a family gets all the cores that it needs or none, and while it has none its clock stops,
-  sleeps included. The price is that a core can idle while a wide family waits for more.
-- **Does waiting behind your own processes count?** It does here. The family is running then, and a
-  candidate could otherwise stop the clock by spawning. So with `cores=1`, four children of 200ms are
-  stopped by an elapsed limit of 500ms, even on an idle machine with four cores.
-- **Does an exit need a core?** It does here, though it takes no time. A process whose last act is a
-  sleep or a wait keeps its memory and its place until its family has a core for it, and meanwhile a
-  sibling can be refused them. It could exit as it wakes instead.
-- **May a family take idle cores that another is waiting for?** It may here, for the rest of its
-  turn, which can put the other off by up to a slice. It could go to the back of the queue instead.
-- **Is using exactly the limit a crossing?** Not here. It takes one microsecond, page, process or
-  byte more.
-- **Does a submission end with its first process?** Not here. It ends with its last, so a forgotten
-  background process runs into a limit.
-- **What if the machine is short of memory?** A submission doesn't start until its whole memory
-  limit can be set aside, so it's never stopped for memory that another took. That wait isn't counted.
+- **Must a submission's own limits fit the machine if every test overrides them?** They must here, as
+  without a suite. So on a machine of 8MiB, the default of 256MiB is refused even if each test says
+  `memory=4MiB`. Only the tests' limits could be checked instead.
+- **Does a test that takes no time keep its submission's place?** It does here. Only an empty program
+  takes none. Its next test arrives at that same moment, so it goes ahead of an arrival from a later
+  `submit` line. It could go behind those that had arrived already.
+- **Is the host blamed when waiting takes a suite's wall time over `total-elapsed`?** Not here. A test
+  "only looked slow" by its own elapsed limit, and a summary never says so.
 
 ## Rules that must always hold
 1. Other people's submissions never change my verdict or anything that I'm charged.
@@ -28,11 +18,28 @@
 5. Once a family is frozen, it does nothing more and is charged nothing more.
 6. After cleanup, a family has no processes, no pages and no timers.
 7. Checking a limit takes the same time however large the family is. Nesting loops, which is
-   free, can't hold up anyone's verdict.
+   free, can't hold up anyone's verdict. That goes for `repeat n` too, whatever `n` is.
+8. Every rule for a submission, here and below, holds for each test of a suite.
+9. A test's verdict and charges depend on my earlier tests only through the two totals.
+10. My summary is exactly the sum of my tests.
+11. No test starts while anything of the one before is left, or once a sum is over its total.
 
 ## Other rules
-- Time is counted in whole microseconds, so a family passes its cpu limit by up to one for each core.
-- If cpu and elapsed time run out at the very same moment, the verdict names cpu.
+- A family gets all the cores that it needs or none. While it has none its clock stops, sleeps included.
+- Waiting behind your own processes counts as elapsed time, even on an idle machine.
+- An exit takes no time but needs a core. Until then, the process keeps its memory and its place.
+- For the rest of its turn, a family may take idle cores that another is waiting for.
+- Using exactly a limit or a total isn't crossing it. That takes one microsecond, page, process or
+  byte more.
+- A submission ends with its last process, so a forgotten background process runs into a limit.
+- A submission doesn't start until its whole memory limit can be set aside. That wait isn't counted.
+- Time is counted in whole microseconds, so a family passes its cpu limit, or `total-cpu`, by up to
+  one for each core.
+- The time limit that ran out first is named, even within a microsecond. At the very same moment the
+  order is cpu, total-cpu, elapsed, total-elapsed.
+- The totals count every test so far, running or stopped. Tests go on after a stopped one, and are
+  skipped only once a sum is over its total, whichever limit was named.
+- Each test is a new arrival, at the moment that the one before is gone. It keeps no memory or turn.
 - A call takes effect after its microsecond is paid for, so running out of time there comes first.
 - A refused call has no effect, even in part. The verdict gives the total that it asked for.
 - At one moment, a family's older processes act first, and submissions go in the script's order.
@@ -42,5 +49,9 @@
 - Removing a frozen process takes 10us of wall time and no core. Memory stays set aside until the last.
 - A script is refused if a submission is allowed more cores or memory than the machine has, a memory
   limit isn't whole pages, the processes limit is 0, a loop is empty, or a program's amount is 0.
-- An amount can be at most 2^50 microseconds, bytes or times, with up to 18 decimal places.
+- So is one with an unknown or empty suite, two suites of one name, two tests of one name in a suite,
+  `n=0`, or such limits on a test. A test has to fit the machine only if its suite is submitted to.
+- A suite may have the same name as a program or a submission.
+- An amount can be at most 2^50 microseconds, bytes or times, with up to 18 decimal places. A
+  summary's sums can be larger.
 - A whole run can last 2^56 microseconds. A longer one gives nobody a verdict, and exits with 1.
