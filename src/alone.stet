@@ -2,20 +2,20 @@
 // it's frozen or gone. There's no host here, so no wall clock and no other submission. Only claims
 // use this module, to say that a run on a busy host ends just as this one does.
 import ./code { Code, ProgramId }
-import ./family { Census, Family, History }
+import ./family { Census, Family, History, Terms }
 import ./meter { Meter }
-import ./script { Allowance, Script }
+import ./script { Script }
 import ./units { Positive }
 
 // All that a verdict may depend on. It leaves out the arrival, and the machine's cores and memory.
-pub data Setup { code: Code, program: ProgramId, allowance: Allowance, slice: Positive }
+pub data Setup { code: Code, program: ProgramId, terms: Terms, slice: Positive }
 
 pub spec fn setup_of(script: Script, id: Int) -> Setup? {
   submission = try script.submissions.get(id)
   Setup {
     code: script.code,
     program: submission.program,
-    allowance: submission.allowance,
+    terms: Terms { allowance: submission.allowance },
     slice: script.machine.slice,
   }
 }
@@ -24,13 +24,13 @@ pub spec data Steps { count: Int }
 
 // The family after this many steps, or none if it stopped before that.
 pub spec fn Setup.after(self, steps: Int) -> Family? {
-  if steps <= 0 { return started(@code, @program, @allowance, @slice) }
+  if steps <= 0 { return started(@code, @program, @terms, @slice) }
   stepped(try @after(steps - 1), @code)
 }
 
 // These two are ordinary functions, so to a proof they're also none if the family panics.
-fn started(code: Code, program: ProgramId, allowance: Allowance, slice: Positive) -> Family? {
-  Family(code, program, allowance, slice)
+fn started(code: Code, program: ProgramId, terms: Terms, slice: Positive) -> Family? {
+  Family(code, program, terms, slice)
 }
 
 fn stepped(family: Family, code: Code) -> Family? {

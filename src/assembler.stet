@@ -51,6 +51,10 @@ pub fn Assembler.add_line(edit self, line: Line) {
       top = instructions.size
       @open_blocks.push(Block { ..block, line: line.number, top, closer: :jump(top) })
     }
+    ["repeat", "n"] => {
+      top = instructions.size
+      @open_blocks.push(Block { ..block, line: line.number, top, closer: :repeat_n(top, 0) })
+    }
     ["repeat", times] => {
       // A loop that runs once is just its body.
       top = instructions.size
@@ -61,11 +65,24 @@ pub fn Assembler.add_line(edit self, line: Line) {
       is_loop = @open_blocks.size > 1
       if is_loop and instructions.size == block.top { fail line.mistake("a loop can't be empty") }
       if block.closer is some(closer) { instructions.push(closer) }
+      if not is_loop { link_repeats(edit instructions) }
       @open_blocks.pop()
     }
     else => {
       action = @parse_action(line)
       @code.programs[block.program].instructions.push(:act(action, line.number))
+    }
+  }
+}
+
+// Points each `repeat n` of a whole program at the next instruction that isn't one.
+fn link_repeats(edit instructions: List<Instruction>) {
+  var past = instructions.size
+  for at in reverse 0..instructions.size {
+    if instructions[at] is :repeat_n(top, _) {
+      instructions[at] = :repeat_n(top, past)
+    } else {
+      past = at
     }
   }
 }
@@ -81,7 +98,7 @@ fn Assembler.parse_action(edit self, line: Line) -> Action {
     ["wait"] => :wait
     else => fail line.mistake(
       "expected compute TIME, sleep TIME, allocate SIZE, free, print SIZE, spawn PROGRAM, wait, "
-        + "repeat COUNT, forever or end"
+        + "repeat COUNT, repeat n, forever or end"
     )
   }
 }

@@ -11,6 +11,11 @@ test "nested loops become jumps" {
     == [:act(:compute(2000), 4), :repeat(0, 3), :act(:wait, 6), :jump(0), :act(:exit, 1)]
 }
 
+test "each of a row of `repeat n` knows where the row ends" {
+  expect assemble("repeat n; forever; repeat n; repeat 1; repeat n; wait" + "; end".repeat(6))[1..]
+    == [:repeat_n(0, 3), :repeat_n(0, 3), :jump(0), :repeat_n(0, 5), :act(:exit, 1)]
+}
+
 test "memory is allocated in whole pages" {
   (size, pages) = each(("1B", 1), ("4KiB", 1), ("4097B", 2))
   expect assemble("allocate {size}; end")[0] == :act(:allocate(pages), 2)

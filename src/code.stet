@@ -17,7 +17,12 @@ pub type Several = Int where 2 <= it <= max_amount
 
 // A loop is just a jump at its end. Loops aren't charged for, so they mustn't make work of their
 // own: each holds an action, takes nothing to enter, and jumps back at least as often as it ends.
-pub type Instruction = act(Action, line: Size) | repeat(top: Size, times: Several) | jump(top: Size)
+// The exception is `repeat n` when n is 1, so a row of those is passed in one jump, to `past`.
+pub type Instruction =
+  | act(Action, line: Size)
+  | repeat(top: Size, times: Several)
+  | repeat_n(top: Size, past: Size)
+  | jump(top: Size)
 
 pub data Program { name: Text, instructions: List<Instruction> = [] }
 pub data Code { programs: List<Program> = [] }

@@ -27,10 +27,17 @@ pub data History {
   refused_call: Call? = none,
 }
 
+// What a family is given to run with.
+pub data Terms {
+  allowance: Allowance,
+  n: Positive = 1,  // How many times `repeat n` loops.
+}
+
 pub type Family {
   pub readonly meter: Meter,
   pub readonly history: History = History {},
   max_cores: Positive,
+  n: Positive,
   slice: Positive,
   processes: ProcessTable,
   ready: Deque<Handle> = Deque(),
@@ -41,16 +48,17 @@ pub type Family {
   claim every pub method {
     if (old self).is_accounted_for() { @is_accounted_for() }
   }
-  claim every pub method { @max_cores == old @max_cores }
+  claim every pub method { @max_cores == old @max_cores and @n == old @n }
 
-pub fn Family.new(code: Code, program: ProgramId, allowance: Allowance, slice: Positive) -> Family {
-  claim result.is_accounted_for() and result.meter.limits == allowance.limits
-  claim result.max_cores == allowance.cores
+pub fn Family.new(code: Code, program: ProgramId, terms: Terms, slice: Positive) -> Family {
+  claim result.is_accounted_for() and result.meter.limits == terms.allowance.limits
+  claim result.max_cores == terms.allowance.cores and result.n == terms.n
   claim result.meter.used == Amounts { processes: result.census().processes }
 
   var family = Family {
-    meter: Meter(allowance.limits),
-    max_cores: allowance.cores,
+    meter: Meter(terms.allowance.limits),
+    max_cores: terms.allowance.cores,
+    n: terms.n,
     slice,
     processes: ProcessTable(),
   }
@@ -199,7 +207,7 @@ fn Family.perform(edit self, code: Code, handle: Handle, action: Action) {
 
   claim @has_moved_only_own_pages(action, handle.slot, old self)
 
-  if action is not :exit { @processes.at(handle).fetch(code) }
+  if action is not :exit { @processes.at(handle).fetch(code, @n) }
   prove if (old self).is_calling(handle) { @is_calling(handle) }
 
   match action {
@@ -222,7 +230,7 @@ fn Family.start_process(edit self, code: Code, program: ProgramId, parent: Handl
 
   @history.started += 1
   var process = Process { pid: @history.started, parent, program }
-  process.fetch(code)
+  process.fetch(code, @n)
   @ready.push_back(@processes.insert(process))
   if parent is some(handle) { @processes.at(handle).live_children += 1 }
 }

@@ -2,16 +2,17 @@ import ./meter { Amounts, Breach }
 import ./script
 
 // Starts the program `main`, which may spawn `child`. Their lines are separated by semicolons.
-fn start(settings: Str, main: Str, child: Str) -> (Family, Code) {
+fn start(settings: Str, main: Str, child: Str, n: Positive) -> (Family, Code) {
   text = "submit a main {settings}; program main; {main}; end; program child; {child}; end"
   parsed = script.parse(text.replace(";", "\n"))
   submission = parsed.submissions[0]
-  (Family(parsed.code, submission.program, submission.allowance, 1000), parsed.code)
+  terms = Terms { allowance: submission.allowance, n }
+  (Family(parsed.code, submission.program, terms, 1000), parsed.code)
 }
 
 // Steps a family until it's frozen or gone.
-fn run_family(settings: Str, main: Str, child: Str = "") -> Family {
-  var (family, code) = start(settings, main, child)
+fn run_family(settings: Str, main: Str, child: Str = "", n: Positive = 1) -> Family {
+  var (family, code) = start(settings, main, child, n)
   while not family.is_frozen() and not family.is_gone() { _ = family.step(code) }
 
   family
@@ -27,6 +28,12 @@ test "each kernel call costs a microsecond, and a sleep only adds elapsed time" 
 test "a family may use exactly what it's allowed" {
   limits = "cpu=12us elapsed=12us memory=4KiB processes=1 output=1B"
   expect not run_family(limits, "allocate 4KiB; print 1B; compute 10us").is_frozen()
+}
+
+test "`repeat n` loops n times, in any descendant" {
+  n: Positive = each(1, 2, 7)
+  child = "repeat n; repeat n; print 1B; end; end"
+  expect run_family("", "repeat n; spawn child; end", child, n).meter.used.output == n * n * n
 }
 
 test "children that have exited still count" {

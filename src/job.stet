@@ -1,7 +1,7 @@
 // A submission that has started: its family, what the host owes it, and how long it has waited.
 import ./alone { Setup, Steps, setup_of }
 import ./code { Code }
-import ./family { Call, Census, Demand, Family, History }
+import ./family { Call, Census, Demand, Family, History, Terms }
 import ./meter { Breach, Meter }
 import ./process { Pid }
 import ./script { Script }
@@ -96,7 +96,8 @@ pub fn Job.new(script: Script, id: JobId, now: Size) -> Job {
   claim result.delays == Delays { memory_wait: result.age() }
 
   submission = script.submissions[id]
-  family = Family(script.code, submission.program, submission.allowance, script.machine.slice)
+  terms = Terms { allowance: submission.allowance }
+  family = Family(script.code, submission.program, terms, script.machine.slice)
   delays = Delays { memory_wait: now - submission.arrival }
   Job { owed: family.demand(), family, delays, setup: proof_only(setup_of(script, id)) }
 }

@@ -1,5 +1,6 @@
 // One simulated process, and its place in its program.
-import ./code { Action, Code, ProgramId }
+import ./code { Action, Code, ProgramId, Several }
+import ./units { Positive }
 
 // Each family numbers its processes from 1, and never reuses a number.
 pub type Pid = Size
@@ -32,7 +33,7 @@ pub data Process {
 }
 
 // Moves on to the program's next action.
-pub inline fn Process.fetch(edit self, code: Code) {
+pub inline fn Process.fetch(edit self, code: Code, n: Positive) {
   claim @work_left == @action.cost()
   claim @state == old @state and @cpu == old @cpu and @due == old @due
 
@@ -47,18 +48,22 @@ pub inline fn Process.fetch(edit self, code: Code) {
         @work_left = action.cost()
         return
       }
-      :repeat(top, times) => {
-        if @repeats_left.last()?.end != @next_instruction {
-          @repeats_left.push(Countdown { end: @next_instruction, passes: times })
-        }
-
-        edit left = @repeats_left[@repeats_left.size - 1].passes
-        left -= 1
-        if left > 0 { @next_instruction = top } else { @repeats_left.pop() }
-      }
+      :repeat(top, times) => @end_pass(top, times)
+      :repeat_n(top, past) => if n == 1 { @next_instruction = past } else { @end_pass(top, n) }
       :jump(top) => @next_instruction = top
     }
   }
+}
+
+// Goes back to the top of the loop that has just ended a pass, unless that was its last.
+inline fn Process.end_pass(edit self, top: Size, times: Several) {
+  if @repeats_left.last()?.end != @next_instruction {
+    @repeats_left.push(Countdown { end: @next_instruction, passes: times })
+  }
+
+  edit left = @repeats_left[@repeats_left.size - 1].passes
+  left -= 1
+  if left > 0 { @next_instruction = top } else { @repeats_left.pop() }
 }
 
 // Books the processor until the action or the turn is over, and returns how long that is.

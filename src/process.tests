@@ -4,7 +4,7 @@ test "an inner loop starts afresh on each pass of the outer one" {
   parsed = script.parse("program p\nrepeat 2\nrepeat 2\nfree\nend\nwait\nend\nend\nsubmit a p")
   var process = Process { pid: 1, parent: none, program: parsed.submissions[0].program }
   for action in [Action.free, :free, :wait, :free, :free, :wait, :exit] {
-    process.fetch(parsed.code)
+    process.fetch(parsed.code, 1)
     expect process.action == action
   }
 }
@@ -13,17 +13,19 @@ test "a process that starts inside a thousand loops doesn't hold a thousand coun
   nest = "repeat 2\n".repeat(1000) + "spawn p\n" + "end\n".repeat(1000)
   parsed = script.parse("program p\n{nest}end\nsubmit a p")
   var process = Process { pid: 1, parent: none, program: parsed.submissions[0].program }
-  process.fetch(parsed.code)
+  process.fetch(parsed.code, 1)
   expect process.repeats_left.size <= 1
 }
 
 type Times = Int where 1 <= it <= 3
+type Loop = repeat(Times) | repeat_n | endless
 
 // One loop of a nest. It may have a print before the loop that it holds, and one after.
-type Level { times: Times?, prints_before: Bool, prints_after: Bool }
+type Level { kind: Loop, prints_before: Bool, prints_after: Bool }
 
 test "in any nest, a process acts in order, and has paid for the counts it holds" (
   levels: List<Level>,
+  n: Times,
 ) {
   action_count = 200
   var body = "free\n", expected: List<Action> = [:free]
@@ -39,9 +41,15 @@ test "in any nest, a process acts in order, and has paid for the counts it holds
       expected.push(:print(size))
     }
 
-    body = (level.times.map(times => "repeat {times}") else "forever") + "\n{body}end\n"
+    (opener, passes) = match level.kind {
+      :repeat(times) => ("repeat {times}", Int(times))
+      :repeat_n => ("repeat n", Int(n))
+      :endless => ("forever", action_count)
+    }
+
+    body = "{opener}\n{body}end\n"
     pass = copy expected
-    for _ in 1..(level.times else action_count) { expected.extend(pass) }
+    for _ in 1..passes { expected.extend(pass) }
     expected.truncate(action_count)
   }
 
@@ -49,7 +57,7 @@ test "in any nest, a process acts in order, and has paid for the counts it holds
   parsed = script.parse("program p\n{body}end\nsubmit a p")
   var process = Process { pid: 1, parent: none, program: parsed.submissions[0].program }
   for taken, action in expected.first_items(action_count) {
-    process.fetch(parsed.code)
+    process.fetch(parsed.code, n)
     expect process.action == action
 
     // Each further count takes twice as many actions, which the cpu limit does cover.
