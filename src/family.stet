@@ -6,7 +6,7 @@
 part family_rules
 
 import ./code { Action, Code, ProgramId }
-import ./meter { Amounts, Meter, Resource }
+import ./meter { Amounts, Budgets, Meter, Resource }
 import ./process { Handle, Pid, Process }
 import ./process_table { ProcessTable }
 import ./script { Allowance }
@@ -31,6 +31,7 @@ pub data History {
 pub data Terms {
   allowance: Allowance,
   n: Positive = 1,  // How many times `repeat n` loops.
+  budgets: Budgets = Budgets {},
 }
 
 pub type Family {
@@ -52,11 +53,12 @@ pub type Family {
 
 pub fn Family.new(code: Code, program: ProgramId, terms: Terms, slice: Positive) -> Family {
   claim result.is_accounted_for() and result.meter.limits == terms.allowance.limits
+  claim result.meter.budgets == terms.budgets
   claim result.max_cores == terms.allowance.cores and result.n == terms.n
   claim result.meter.used == Amounts { processes: result.census().processes }
 
   var family = Family {
-    meter: Meter(terms.allowance.limits),
+    meter: Meter(terms.allowance.limits, terms.budgets),
     max_cores: terms.allowance.cores,
     n: terms.n,
     slice,
@@ -91,8 +93,10 @@ pub fn Family.demand(self) -> Demand {
 
   // It never asks for a microsecond that would begin past a time limit, and only asks for no time
   // if a timer is due.
-  claim @meter.used.cpu + (result.span - 1) * result.cores <= @meter.limits.cpu
-  claim @meter.used.elapsed + (result.span - 1) <= @meter.limits.elapsed
+  claim @meter.allows(
+    @meter.used.cpu + (result.span - 1) * result.cores,
+    @meter.used.elapsed + (result.span - 1),
+  )
   claim (result.span == 0) == (@timers.peek()?.due == @meter.used.elapsed)
 
   timer = @timers.peek() else panic("a live family has a process that's running or asleep")
@@ -112,11 +116,11 @@ pub fn Family.step(edit self, code: Code) -> Call? {
   spec owed = (old self).demand()
   claim @meter.used.cpu == old @meter.used.cpu + owed.span * owed.cores
   claim @meter.used.elapsed == old @meter.used.elapsed + owed.span
-  claim @meter.limits == old @meter.limits
+  claim @meter.limits == old @meter.limits and @meter.budgets == old @meter.budgets
 
   // A runaway gets at most one microsecond more than its limits, on each core that it's allowed.
-  claim @meter.used.elapsed <= @meter.limits.elapsed + 1
-  claim if (old self).is_accounted_for() { @meter.used.cpu <= @meter.limits.cpu + @max_cores }
+  claim @meter.allows(0, @meter.used.elapsed - 1)
+  claim if (old self).is_accounted_for() { @meter.allows(@meter.used.cpu - @max_cores, 0) }
 
   // A call is made exactly when it has been paid for within the time limits.
   claim result == if @is_out_of_time() { none } else { (old self).call_due_at(@now()) }
@@ -149,7 +153,7 @@ pub fn Family.step(edit self, code: Code) -> Call? {
 
 fn Family.fire(edit self, code: Code, handle: Handle) -> Call? {
   claim @meter.used.cpu == old @meter.used.cpu and @now() == old @now()
-  claim @meter.limits == old @meter.limits
+  claim @meter.limits == old @meter.limits and @meter.budgets == old @meter.budgets
   claim if (old self).is_metered() { @is_metered() }
   claim @spare_timers() <= (old self).spare_timers() + 1
   claim if (old self).is_firing(handle) { @is_consistent() }

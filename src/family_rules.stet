@@ -128,7 +128,7 @@ spec fn Family.call_due_at(self, time: Int) -> Call? {
 }
 
 spec fn Family.is_out_of_time(self) -> Bool {
-  @meter.used.cpu > @meter.limits.cpu or @meter.used.elapsed > @meter.limits.elapsed
+  not @meter.allows(@meter.used.cpu, @meter.used.elapsed)
 }
 
 // A call that fits takes effect in full. One that doesn't has no effect, and the verdict names it,
@@ -151,8 +151,7 @@ spec fn Family.has_answered(self, call: Call, slot: Int, before: Family) -> Bool
 // Without a call, the totals stay as they were, and only a time limit can stop the family.
 spec fn Family.has_only_aged(self, before: Family) -> Bool {
   @totals() == before.totals() and @history == before.history and match @meter.breach {
-    some(breach) =>
-      breach.resource is :cpu | :elapsed and breach.reached == @meter.used.at(breach.resource)
+    some(breach) => breach.resource is :cpu | :elapsed and @meter.has_reached(breach)
     none => true
   }
 }

@@ -28,24 +28,75 @@ pub fn Amounts.at(self, resource: Resource) -> edit Size {
   }
 }
 
+// A suite's limit on a sum of time, and how much of it the earlier tests used.
+pub data Budget { limit: Size, spent: Size = 0 } where spent <= limit
+
+pub data Budgets { cpu: Budget? = none, elapsed: Budget? = none }
+
+pub fn Budgets.at(self, resource: Resource) -> Budget? {
+  match resource {
+    :cpu => @cpu
+    :elapsed => @elapsed
+    :memory | :processes | :output => none
+  }
+}
+
 // A limit that was crossed. `reached` is the time that was used, or the total that was asked for.
-pub data Breach { resource: Resource, reached: Int }
+// If the limit is a suite's, it includes the earlier tests' time.
+pub data Breach { resource: Resource, reached: Int, is_of_suite: Bool = false }
+
+pub fn Breach.limit_name(self) -> Text {
+  if @is_of_suite { "total-{@resource.name}" } else { @resource.name }
+}
 
 pub type Meter {
   pub readonly limits: Amounts,
+  pub readonly budgets: Budgets,
   pub readonly used: Amounts = Amounts {},  // For memory and processes, this is the peak.
   pub readonly breach: Breach? = none,
+
+  // The most time of each kind that crosses neither the family's limit nor the suite's.
+  max_cpu: Size,
+  max_elapsed: Size,
 }
+  claim @max_cpu == tighter(@limits.cpu, @budgets.cpu)
+  claim @max_elapsed == tighter(@limits.elapsed, @budgets.elapsed)
+
   // Nobody passes a limit unnoticed, and nobody is blamed for one that they didn't pass.
-  claim if @breach is none {
-    @used.cpu <= @limits.cpu and @used.elapsed <= @limits.elapsed
-  }
+  claim if @breach is none { @allows(@used.cpu, @used.elapsed) }
   claim @used.memory <= @limits.memory
   claim @used.processes <= @limits.processes
   claim @used.output <= @limits.output
-  claim if @breach is some(breach) { breach.reached > @limits.at(breach.resource) }
+  claim if @breach is some(breach) { @limit_of(breach) is some(limit) and breach.reached > limit }
 
-pub fn Meter.new(limits: Amounts) -> Meter { Meter { limits } }
+fn tighter(limit: Size, budget: Budget?) -> Size {
+  if budget is some(suite) { min(limit, suite.limit - suite.spent) } else { limit }
+}
+
+pub fn Meter.new(limits: Amounts, budgets: Budgets = Budgets {}) -> Meter {
+  Meter {
+    limits,
+    budgets,
+    max_cpu: tighter(limits.cpu, budgets.cpu),
+    max_elapsed: tighter(limits.elapsed, budgets.elapsed),
+  }
+}
+
+pub fn Meter.limit_of(self, breach: Breach) -> Size? {
+  if breach.is_of_suite { @budgets.at(breach.resource)?.limit } else { @limits.at(breach.resource) }
+}
+
+// A family that has used this much time is within all four of the limits on it.
+pub spec fn Meter.allows(self, cpu: Int, elapsed: Int) -> Bool {
+  cpu <= @limits.cpu
+    and elapsed <= @limits.elapsed
+    and fits(@budgets.cpu, cpu)
+    and fits(@budgets.elapsed, elapsed)
+}
+
+spec fn fits(budget: Budget?, used: Int) -> Bool {
+  if budget is some(suite) { suite.spent + used <= suite.limit } else { true }
+}
 
 // Returns the number of microseconds after which a family on this many cores is over a time limit.
 pub fn Meter.time_to_breach(self, cores: Size) -> Int {
@@ -53,28 +104,28 @@ pub fn Meter.time_to_breach(self, cores: Size) -> Int {
   claim result >= 1
   claim @is_over_after(result, cores) and not @is_over_after(result - 1, cores)
 
-  elapsed_left = @limits.elapsed - @used.elapsed
+  elapsed_left = @max_elapsed - @used.elapsed
   if cores == 0 { return elapsed_left + 1 }
 
   // One core is the usual case, and a division is the slowest part of an event.
-  cpu_left = @limits.cpu - @used.cpu
+  cpu_left = @max_cpu - @used.cpu
   min(elapsed_left, if cores == 1 { cpu_left } else { cpu_left / cores }) + 1
 }
 
 spec fn Meter.is_over_after(self, span: Int, cores: Int) -> Bool {
-  @used.cpu + span * cores > @limits.cpu or @used.elapsed + span > @limits.elapsed
+  not @allows(@used.cpu + span * cores, @used.elapsed + span)
 }
 
 // Charges for `span` microseconds on this many cores, which is 0 for a family that's asleep.
 pub fn Meter.charge_time(edit self, span: Size, cores: Size) {
   require @breach is none, span <= @time_to_breach(cores)
-  claim @limits == old @limits
+  claim @limits == old @limits and @budgets == old @budgets
   claim @used.cpu == old @used.cpu + span * cores and @used.elapsed == old @used.elapsed + span
   claim @used == Amounts { ..old @used, cpu: @used.cpu, elapsed: @used.elapsed }
   claim (@breach is not none) == (old self).is_over_after(span, cores)
   claim if @breach is some(breach) {
-    breach.resource == (old self).runs_out_first(cores)
-      and breach.reached == @used.at(breach.resource)
+    (breach.resource, breach.is_of_suite) == (old self).runs_out_first(cores)
+      and @has_reached(breach)
   }
 
   @used.cpu += span * cores
@@ -82,26 +133,52 @@ pub fn Meter.charge_time(edit self, span: Size, cores: Size) {
 
   // Both limits can be crossed in the last microsecond. Elapsed time ran out at its very start, so
   // that came first, unless all of that microsecond's processor time was over the limit too.
-  cpu_excess = @used.cpu - @limits.cpu
-  is_late = @used.elapsed > @limits.elapsed
+  cpu_excess = @used.cpu - @max_cpu
+  is_late = @used.elapsed > @max_elapsed
   if cpu_excess > 0 and (not is_late or cpu_excess == cores) {
-    @breach = Breach { resource: :cpu, reached: @used.cpu }
+    @breach = time_breach(:cpu, @used.cpu, @limits.cpu, @budgets.cpu)
   } else if is_late {
-    @breach = Breach { resource: :elapsed, reached: @used.elapsed }
+    @breach = time_breach(:elapsed, @used.elapsed, @limits.elapsed, @budgets.elapsed)
   }
 }
 
-// Compares the exact moments at which the two kinds of time run out. A tie goes to processor time.
-spec fn Meter.runs_out_first(self, cores: Int) -> Resource {
-  cpu_left = @limits.cpu - @used.cpu
-  elapsed_left = @limits.elapsed - @used.elapsed
-  if cores > 0 and cpu_left <= elapsed_left * cores { :cpu } else { :elapsed }
+// The suite's limit ran out first only if it left less than the family's own.
+fn time_breach(resource: Resource, used: Size, limit: Size, budget: Budget?) -> Breach {
+  if budget is some(suite) and suite.limit - suite.spent < limit {
+    return Breach { resource, reached: suite.spent + used, is_of_suite: true }
+  }
+
+  Breach { resource, reached: used }
+}
+
+// The breach gives the family's time, or for a suite's limit, the sum of the tests'.
+pub spec fn Meter.has_reached(self, breach: Breach) -> Bool {
+  earlier = breach.reached - @used.at(breach.resource)
+  if breach.is_of_suite { @budgets.at(breach.resource)?.spent == earlier } else { earlier == 0 }
+}
+
+// Compares the exact moments at which the four time limits run out, each as the processor time
+// that's used until then. A tie goes to cpu, total-cpu, elapsed and total-elapsed, in that order.
+spec fn Meter.runs_out_first(self, cores: Int) -> (Resource, Bool) {
+  cpu = @limits.cpu - @used.cpu
+  elapsed = @limits.elapsed - @used.elapsed
+  total_cpu = @budgets.cpu.map(suite => suite.limit - suite.spent - @used.cpu) else cpu
+  total_elapsed =
+    @budgets.elapsed.map(suite => suite.limit - suite.spent - @used.elapsed) else elapsed
+
+  if cores > 0 {
+    first = min(min(cpu, total_cpu), min(elapsed, total_elapsed) * cores)
+    if cpu == first { return (:cpu, false) }
+    if total_cpu == first { return (:cpu, true) }
+  }
+
+  (:elapsed, total_elapsed < elapsed)
 }
 
 // Asks for the family to have `total` of a resource in all. A refusal is a breach.
 pub fn Meter.request(edit self, resource: Resource, total: Size) -> Bool {
   require @breach is none, resource is :memory | :processes | :output
-  claim @limits == old @limits
+  claim @limits == old @limits and @budgets == old @budgets
   claim result == (total <= @limits.at(resource))
   claim if result {
     @breach is none and @used.at(resource) == max((old @used).at(resource), total)

@@ -30,3 +30,27 @@ test "the peak is kept, and a refused request isn't part of it" {
   expect meter.used.processes == 3
   expect meter.breach == Breach { resource: :processes, reached: 4 }
 }
+
+// Runs on four cores, after tests that used 1000us of each total and left this much of it.
+fn run_out_in_suite(cpu: Size, cpu_left: Size, elapsed: Size, elapsed_left: Size) -> (Text, Int)? {
+  budgets = Budgets {
+    cpu: Budget { limit: 1000 + cpu_left, spent: 1000 },
+    elapsed: Budget { limit: 1000 + elapsed_left, spent: 1000 },
+  }
+
+  var meter = Meter(Amounts { cpu, elapsed }, budgets)
+  meter.charge_time(meter.time_to_breach(4), 4)
+  meter.breach.map(breach => (breach.limit_name(), breach.reached))
+}
+
+test "a tie goes to cpu, total-cpu, elapsed and total-elapsed, in that order" {
+  expect run_out_in_suite(40, 40, 10, 10) == ("cpu", 44)
+  expect run_out_in_suite(41, 40, 10, 10) == ("total-cpu", 1044)
+  expect run_out_in_suite(41, 41, 10, 10) == ("elapsed", 11)
+  expect run_out_in_suite(41, 41, 11, 10) == ("total-elapsed", 1011)
+}
+
+test "a total that's been used exactly is crossed by the next microsecond" {
+  expect run_out_in_suite(40, 0, 10, 10) == ("total-cpu", 1004)
+  expect run_out_in_suite(40, 40, 10, 0) == ("total-elapsed", 1001)
+}

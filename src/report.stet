@@ -26,7 +26,8 @@ fn judge(outcome: Outcome) -> Verdict {
   spec waited = outcome.delays.memory_wait + outcome.delays.core_wait
   claim match result {
     // Nobody is told that they were stopped by a limit that they kept.
-    :stopped(breach) => meter.breach == breach and breach.reached > meter.limits.at(breach.resource)
+    :stopped(breach) =>
+      meter.breach == breach and meter.limit_of(breach) is some(limit) and breach.reached > limit
     :finished => meter.breach is none and meter.used.elapsed + waited <= meter.limits.elapsed
 
     // The host is blamed only if the waiting is what took a submission over its elapsed limit.
@@ -49,14 +50,14 @@ fn verdict(outcome: Outcome) -> Text {
 
 fn describe_breach(outcome: Outcome, breach: Breach) -> Text {
   resource = breach.resource
-  limit = resource.unit.format(outcome.meter.limits.at(resource))
+  limit = outcome.meter.limit_of(breach) else panic("only a limit that's set can be crossed")
   reached = resource.unit.format(breach.reached)
   cause = match outcome.history.refused_call {
     some(call) => "process {call.pid} on line {call.line} would have made the total {reached}"
     none => "the total reached {reached}"
   }
 
-  "stopped by the {resource.name} limit of {limit}: {cause}"
+  "stopped by the {breach.limit_name()} limit of {resource.unit.format(limit)}: {cause}"
 }
 
 fn usage(outcome: Outcome, resource: Resource) -> Text {

@@ -15,7 +15,7 @@ fn describe_event(code: Code, event: Event) -> Text {
     :queued(cores) => "needs {cores.with_noun("core", "cores")}"
     :granted(cores) => "gets {cores.with_noun("core", "cores")}"
     :called(call) => "process {call.pid} {describe_action(code, call.action)}"
-    :frozen(breach) => "frozen by the {breach.resource.name} limit"
+    :frozen(breach) => "frozen by the {breach.limit_name()} limit"
     :reaped(pid) => "process {pid} is removed"
     :gone => "gone"
   }
