@@ -5,11 +5,11 @@
 // is ever passed in, so neither can change what a family does or what it's charged.
 part family_rules
 
+import ./allowance { Allowance }
 import ./code { Action, Code, ProgramId }
 import ./meter { Amounts, Budgets, Meter, Resource }
 import ./process { Handle, Pid, Process }
 import ./process_table { ProcessTable }
-import ./script { Allowance }
 import ./units { Positive, page_bytes }
 
 // Ends a process's run or its sleep, at a time on the family's clock.

@@ -1,27 +1,14 @@
 // Reads a script, which describes a machine, some programs, and the submissions that run them.
+import ./allowance { Allowance, Override }
 import ./assembler { Assembler }
 import ./code { Code, ProgramId }
 import ./line { Line, Mistake }
-import ./meter { Amounts, Resource }
-import ./units { Amount, Positive, page_bytes }
+import ./units { Amount, Positive }
 
 pub data Machine {
   cores: Positive = 4,
   memory: Positive = 4 << 30,
   slice: Positive = 10_000,  // The length of a turn on a core, in microseconds.
-}
-
-pub data Allowance {
-  cores: Positive = 1,  // How many of the family's processes may run at once.
-  limits: Amounts = default_limits,
-}
-
-const default_limits = Amounts {
-  cpu: 1_000_000,
-  elapsed: 5_000_000,
-  memory: 256 << 20,
-  processes: 32,
-  output: 1 << 20,
 }
 
 pub data Submission { name: Text, program: ProgramId, arrival: Amount = 0, allowance: Allowance }
@@ -70,7 +57,9 @@ fn Parser.add_line(edit self, line: Line) {
 
   match line.words {
     ["machine", ..] => @set_machine(line)
-    ["limits", ..] => for (key, value) in line.settings(1) { @defaults.set(line, key, value) }
+    ["limits", ..] => for (key, value) in line.settings(1) {
+      @defaults.apply(Override.parse(line, key, value))
+    }
     ["program", name] => @assembler.begin_program(line, name)
     ["submit", name, program, ..] => @submit(line, name, program)
     else => fail line.mistake("expected machine, limits, program NAME or submit NAME PROGRAM")
@@ -112,31 +101,12 @@ fn Parser.submit(edit self, line: Line, name: Str, program: Str) {
     if key == "at" {
       submission.arrival = line.amount(value, :microseconds)
     } else {
-      submission.allowance.set(line, key, value)
+      submission.allowance.apply(Override.parse(line, key, value))
     }
   }
 
   check_fit(line, submission.allowance, @machine else Machine {})
   @submissions.push(submission)
-}
-
-fn Allowance.set(edit self, line: Line, key: Str, value: Str) {
-  if key == "cores" {
-    @cores = line.positive(value, :count)
-    return
-  }
-
-  resource = Resource.from_name(key) else fail line.mistake(
-    "expected cpu, elapsed, memory, processes, output or cores, but found '{key}'"
-  )
-
-  limit = line.amount(value, resource.unit)
-  if resource is :processes and limit == 0 { fail line.mistake("a submission needs one process") }
-  if resource is :memory and limit % page_bytes != 0 {
-    fail line.mistake("a memory limit has to be a whole number of 4KiB pages")
-  }
-
-  @limits.at(resource) = limit
 }
 
 // A submission that didn't fit on an idle machine would wait forever.

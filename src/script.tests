@@ -1,3 +1,5 @@
+import ./meter { Amounts }
+
 test "a submission takes the limits above it, and then its own" {
   script = parse("""
     machine cores=2 slice=1ms
@@ -13,7 +15,7 @@ test "a submission takes the limits above it, and then its own" {
   [early, late] = script.submissions else panic("expected two submissions")
   expect early.arrival == 0 and early.allowance == Allowance {}
   expect late.arrival == 5000 and late.allowance.cores == 2
-  expect late.allowance.limits == Amounts { ..default_limits, cpu: 2_000_000, output: 0 }
+  expect late.allowance.limits == Amounts { ..early.allowance.limits, cpu: 2_000_000, output: 0 }
 }
 
 test "a script may be empty, or saved on Windows" {
