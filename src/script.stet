@@ -1,8 +1,9 @@
-// Reads a script, which describes a machine, some programs, and the submissions that run them.
+// Reads a script, which describes a machine, some programs and suites, and the submissions to run.
 import ./allowance { Allowance, Override }
 import ./assembler { Assembler }
 import ./code { Code, ProgramId }
 import ./line { Line, Mistake }
+import ./suite { Suite, SuiteId, SuiteReader }
 import ./units { Amount, Positive }
 
 pub data Machine {
@@ -11,19 +12,28 @@ pub data Machine {
   slice: Positive = 10_000,  // The length of a turn on a core, in microseconds.
 }
 
-pub data Submission { name: Text, program: ProgramId, arrival: Amount = 0, allowance: Allowance }
+pub data Submission {
+  name: Text,
+  line: Size,
+  program: ProgramId,
+  suite: SuiteId? = none,
+  arrival: Amount = 0,
+  allowance: Allowance,
+}
 
-// Only `parse` makes one, so each of its submissions fits on its machine.
+// Only `parse` makes one, so each of its submissions, and each test that they take, fits on its
+// machine.
 pub type Script {
   pub readonly machine: Machine,
   pub readonly code: Code,
+  pub readonly suites: List<Suite>,
   pub readonly submissions: List<Submission>,
 }
 
 pub data NoSuchSubmission { name: Text }
 
 pub fn Script.keep_only(edit self, name: Str) {
-  claim identical(@code, old @code) and @machine == old @machine
+  claim identical(@code, old @code) and @suites == old @suites and @machine == old @machine
   claim if succeeds {
     @submissions is [kept] and kept.name == name and (old @submissions).has(kept)
   }
@@ -37,6 +47,7 @@ pub fn Script.keep_only(edit self, name: Str) {
 
 type Parser {
   assembler: Assembler,
+  suite_reader: SuiteReader,
   machine: Machine? = none,
   defaults: Allowance = Allowance {},
   submissions: List<Submission> = [],
@@ -44,16 +55,25 @@ type Parser {
 }
 
 pub fn parse(text: Str) -> Script {
-  var parser = Parser { assembler: Assembler() }
+  var parser = Parser { assembler: Assembler(), suite_reader: SuiteReader() }
   for index, line in text.trim_prefix("\u{feff}").lines() { parser.add_line(Line(index + 1, line)) }
 
-  Parser { assembler, machine, submissions, .. } = take parser
-  Script { machine: machine else Machine {}, code: assembler.finish(), submissions }
+  Parser { assembler, suite_reader, machine, submissions, .. } = take parser
+  script = Script {
+    machine: machine else Machine {},
+    code: assembler.finish(),
+    suites: suite_reader.finish(),
+    submissions,
+  }
+
+  script.check_submitted_suites()
+  script
 }
 
 fn Parser.add_line(edit self, line: Line) {
   if line.words.is_empty() { return }
   if @assembler.is_in_program() { return @assembler.add_line(line) }
+  if @suite_reader.is_in_suite() { return @suite_reader.add_line(line) }
 
   match line.words {
     ["machine", ..] => @set_machine(line)
@@ -61,8 +81,10 @@ fn Parser.add_line(edit self, line: Line) {
       @defaults.apply(Override.parse(line, key, value))
     }
     ["program", name] => @assembler.begin_program(line, name)
+    ["suite", name, ..] => @suite_reader.begin_suite(line, name)
     ["submit", name, program, ..] => @submit(line, name, program)
-    else => fail line.mistake("expected machine, limits, program NAME or submit NAME PROGRAM")
+    else =>
+      fail line.mistake("expected machine, limits, program NAME, suite NAME or submit NAME PROGRAM")
   }
 }
 
@@ -93,29 +115,49 @@ fn Parser.submit(edit self, line: Line, name: Str, program: Str) {
 
   var submission = Submission {
     name: line.name(name),
+    line: line.number,
     program: @assembler.mention(line, program),
     allowance: @defaults,
   }
 
   for (key, value) in line.settings(3) {
-    if key == "at" {
-      submission.arrival = line.amount(value, :microseconds)
-    } else {
-      submission.allowance.apply(Override.parse(line, key, value))
+    match key {
+      "at" => submission.arrival = line.amount(value, :microseconds)
+      "suite" => submission.suite = @suite_reader.mention(line, value)
+      else => submission.allowance.apply(Override.parse(line, key, value))
     }
   }
 
-  check_fit(line, submission.allowance, @machine else Machine {})
+  check_fit(line.number, "this submission", submission.allowance, @machine else Machine {})
   @submissions.push(submission)
 }
 
-// A submission that didn't fit on an idle machine would wait forever.
-fn check_fit(line: Line, allowance: Allowance, machine: Machine) {
+// Each submission's own limits fit, so a test that fits for one of them fits for all.
+fn Script.check_submitted_suites(self) {
+  var checked = Set<SuiteId>()
+  for submission in @submissions {
+    id = submission.suite else continue
+    if checked.has(id) { continue }
+    checked.add(id)
+
+    suite = @suites[id]
+    if suite.tests.is_empty() {
+      fail Mistake { line: submission.line, message: "there's no suite named '{suite.name}'" }
+    }
+
+    for test in suite.tests {
+      check_fit(test.line, "this test", test.allowance(submission.allowance), @machine)
+    }
+  }
+}
+
+// A family that didn't fit on an idle machine would wait forever.
+fn check_fit(line: Size, subject: Str, allowance: Allowance, machine: Machine) {
   if allowance.cores > machine.cores {
-    fail line.mistake("this submission is allowed more cores than the machine has")
+    fail Mistake { line, message: "{subject} is allowed more cores than the machine has" }
   }
 
   if allowance.limits.memory > machine.memory {
-    fail line.mistake("this submission is allowed more memory than the machine has")
+    fail Mistake { line, message: "{subject} is allowed more memory than the machine has" }
   }
 }

@@ -25,7 +25,7 @@ test "a script may be empty, or saved on Windows" {
 
 test "a mistake is explained, with its line" {
   (text, line, message) = each(
-    ("end", 1, "expected machine, limits, program NAME or submit NAME PROGRAM"),
+    ("end", 1, "expected machine, limits, program NAME, suite NAME or submit NAME PROGRAM"),
     ("submit a p", 1, "there's no program named 'p'"),
     ("submit a p\nsubmit a p", 2, "there's already a submission named 'a'"),
     ("program p\nend\nprogram p", 3, "there's already a program named 'p'"),
@@ -46,6 +46,80 @@ test "a mistake is explained, with its line" {
     ("submit a p memory=5GiB", 1, "this submission is allowed more memory than the machine has"),
   )
 
+  expect_mistake(text, line, message)
+}
+
+test "a test takes its submission's limits and then its own, wherever its suite stands" {
+  script = parse("""
+    suite p total-elapsed=0s
+      test only
+    end
+    submit a p suite=later cpu=2s output=1B
+    submit b p suite=p
+    limits processes=3
+    suite later total-cpu=3s
+      # Another suite's test may have the same name.
+      test only n=5 cpu=4s cores=2
+    end
+    program p
+    end
+    """)
+
+  [a, b] = script.submissions else panic("expected two submissions")
+  expect a.suite == 1 and b.suite == 0
+  [first, later] = script.suites else panic("expected two suites")
+  expect first.total_cpu is none and first.total_elapsed == 0 and first.tests[0].n == 1
+  expect later.total_cpu == 3_000_000 and later.total_elapsed is none and later.tests[0].n == 5
+  expect later.tests[0].allowance(a.allowance)
+    == Allowance { cores: 2, limits: Amounts { ..a.allowance.limits, cpu: 4_000_000 } }
+}
+
+test "a suite that nobody submits to needn't fit the machine" {
+  expect parse("suite s\ntest t cores=5 memory=5GiB\nend").suites.size == 1
+}
+
+test "a mistake in a suite is explained, with its line" {
+  (text, line, message) = each(
+    ("submit a p; submit b p suite=s", 2, "there's no suite named 's'"),
+    ("suite s; end", 2, "a suite can't be empty"),
+    ("suite s; test t; end; suite s", 4, "there's already a suite named 's'"),
+    ("suite s; test t; test t", 3, "there's already a test named 't' in this suite"),
+    ("suite s; test t n=0", 2, "expected more than zero, but found '0'"),
+    ("suite s; test t processes=0", 2, "a submission needs one process"),
+    ("suite s; test t memory=1B", 2, "a memory limit has to be a whole number of 4KiB pages"),
+    ("suite s cpu=1s", 1, "expected total-cpu or total-elapsed, but found 'cpu'"),
+    ("suite s; test", 2, "expected test NAME or end"),
+    ("suite a/b", 1, "a name can only have ASCII letters, digits, '_', '-' and '.', unlike 'a/b'"),
+    (
+      "suite s; test n=2",
+      2,
+      "a name can only have ASCII letters, digits, '_', '-' and '.', unlike 'n=2'",
+    ),
+    (
+      "suite s; test t; test u cores=3; end; machine cores=2; submit a p suite=s",
+      3,
+      "this test is allowed more cores than the machine has",
+    ),
+    (
+      "submit a p suite=s; suite s; test t memory=5GiB; end",
+      3,
+      "this test is allowed more memory than the machine has",
+    ),
+    (
+      "suite s; test t cores=1; end; submit a p suite=s cores=5",
+      4,
+      "this submission is allowed more cores than the machine has",
+    ),
+  )
+
+  expect_mistake("{text}; program p; end".replace(";", "\n"), line, message)
+}
+
+test "a suite needs its end" {
+  expect_mistake("\nsuite s\ntest t", 2, "this block has no 'end'")
+}
+
+fn expect_mistake(text: Str, line: Size, message: Str) {
   _ = parse(text) catch mistake {
     expect mistake == Mistake { line, message }
     return
