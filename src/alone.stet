@@ -1,23 +1,67 @@
 // What a submission does when it never has to wait: its family takes one step after another, until
 // it's frozen or gone. There's no host here, so no wall clock and no other submission. Only claims
 // use this module, to say that a run on a busy host ends just as this one does.
+import ./allowance { Allowance }
 import ./code { Code, ProgramId }
 import ./family { Census, Family, History, Terms }
-import ./meter { Meter }
+import ./meter { Budget, Budgets, Meter }
 import ./script { Script }
-import ./units { Positive }
+import ./suite { Suite, single_run }
+import ./units { Amount, Positive }
 
 // All that a verdict may depend on. It leaves out the arrival, and the machine's cores and memory.
 pub data Setup { code: Code, program: ProgramId, terms: Terms, slice: Positive }
 
-pub spec fn setup_of(script: Script, id: Int) -> Setup? {
+pub spec fn setup_of(script: Script, id: Int, terms: Terms) -> Setup? {
   submission = try script.submissions.get(id)
-  Setup {
+  Setup { code: script.code, program: submission.program, terms, slice: script.machine.slice }
+}
+
+// All that the verdicts of a submission's tests may depend on.
+pub data Plan {
+  code: Code,
+  program: ProgramId,
+  allowance: Allowance,
+  suite: Suite,
+  slice: Positive,
+}
+
+pub spec fn suite_of(script: Script, id: Int) -> Suite? {
+  submission = try script.submissions.get(id)
+  if submission.suite is some(chosen) { script.suites.get(chosen) } else { single_run }
+}
+
+pub spec fn plan_of(script: Script, id: Int) -> Plan? {
+  submission = try script.submissions.get(id)
+  Plan {
     code: script.code,
     program: submission.program,
-    terms: Terms { allowance: submission.allowance },
+    allowance: submission.allowance,
+    suite: try suite_of(script, id),
     slice: script.machine.slice,
   }
+}
+
+// The setup of the test at a position, or none if it doesn't run. All that it knows of the earlier
+// tests is the two sums of their time.
+pub spec fn Plan.setup(self, position: Int, cpu: Int, elapsed: Int) -> Setup? {
+  test = try @suite.tests.get(position)
+  if is_over(@suite.total_cpu, cpu) or is_over(@suite.total_elapsed, elapsed) { return none }
+
+  budgets = Budgets {
+    cpu: budget_of(@suite.total_cpu, cpu),
+    elapsed: budget_of(@suite.total_elapsed, elapsed),
+  }
+
+  terms = Terms { allowance: test.allowance(@allowance), n: test.n, budgets }
+  Setup { code: @code, program: @program, terms, slice: @slice }
+}
+
+spec fn is_over(total: Amount?, sum: Int) -> Bool { total is some(limit) and sum > limit }
+
+spec fn budget_of(total: Amount?, spent: Int) -> Budget? {
+  limit = try total
+  if 0 <= spent <= limit { Budget { limit, spent } } else { none }
 }
 
 pub spec data Steps { count: Int }

@@ -2,9 +2,10 @@
 //
 // Families take turns in order, and each gets all the cores that it needs or none. The clock jumps
 // from one timer to the next, so a long sleep costs no more to simulate than a short one.
-import ./alone { setup_of }
-import ./job { Event, Job, JobId, Outcome }
-import ./script { Script }
+import ./alone { plan_of, suite_of }
+import ./job { Event, Job, JobId }
+import ./scorecard { Scorecard }
+import ./script { Script, TestId }
 
 // The wall clock would pass 2^56 microseconds, which is over 2,000 years.
 pub data ClockOverflow {}
@@ -13,23 +14,33 @@ type Timer { due: Size, job: JobId }
 
 fn fires_before(a: Timer, b: Timer) -> Bool { (a.due, a.job) < (b.due, b.job) }
 
+// A submission's next test, which starts once its memory can be set aside.
+type Arrival { time: Size, job: JobId, memory: Size }
+
+fn arrives_before(a: Arrival, b: Arrival) -> Bool { (a.time, a.job) < (b.time, b.job) }
+
 type Host {
   script: read Script,
   now: Size = 0,
   free_cores: Size,
   free_memory: Size,
-  not_started: Deque<JobId>,  // In order of arrival.
+  not_started: Heap<Arrival> = Heap(),
   run_queue: Deque<JobId> = Deque(),
   timers: Heap<Timer> = Heap(),
   jobs: List<Box<Job>?>,  // Each is either in the run queue or has exactly one timer.
-  outcomes: List<Outcome?>,
+  cards: List<Scorecard>,
 }
-  claim @jobs.size == @script.submissions.size and @outcomes.size == @jobs.size
+  claim @jobs.size == @script.submissions.size and @cards.size == @jobs.size
   claim every id, slot in @jobs {
-    if slot is some(job) { identical(job.setup, setup_of(@script, id)) }
+    if slot is some(job) {
+      identical(job.setup, @cards[id].next_setup(plan_of(@script, id)))
+    }
   }
-  claim every id, slot in @outcomes {
-    if slot is some(outcome) { outcome.is_fair(setup_of(@script, id)) }
+  claim every id, card in @cards { card.is_fair(plan_of(@script, id)) }
+
+  // A test arrives at the moment that the one before it is gone.
+  claim every arrival in @not_started.items() {
+    @arrival_of(arrival.job) == arrival.time and @jobs[arrival.job] is none
   }
 
   // A job's timer is at the moment up to which it has accounted for its wall time. A job in the
@@ -41,13 +52,18 @@ type Host {
   claim every id: JobId { @places(id) <= 1 }
   claim every method except [job] { identical(@script, old @script) }
 
+// When the test that a submission is taking, or will take next, arrives.
+spec fn Host.arrival_of(self, id: Int) -> Int? {
+  (try @script.submissions.get(id)).arrival + (try @cards.get(id)).wall
+}
+
 spec fn Host.accounted_until(self, id: Int) -> Int? {
   job = try (try @jobs.get(id))
-  (try @script.submissions.get(id)).arrival + job.age()
+  (try @arrival_of(id)) + job.age()
 }
 
 spec fn Host.places(self, id: Int) -> Int {
-  @not_started.items().count_of(id)
+  @not_started.items().count(arrival => arrival.job == id)
     + @run_queue.items().count_of(id)
     + @timers.items().count(timer => timer.job == id)
 }
@@ -55,14 +71,15 @@ spec fn Host.places(self, id: Int) -> Int {
 // The host has taken this job from its place, and the job has accounted for all its time so far.
 spec fn Host.is_in_hand(self, id: Int) -> Bool { @places(id) == 0 and @accounted_until(id) == @now }
 
-// Runs every submission to its end, and returns their outcomes in the script's order.
-pub fn run(script: Script, observe: fn(Size, JobId, Event)) -> List<Outcome> {
+// Runs every submission to its end, and returns their scorecards in the script's order.
+pub fn run(script: Script, observe: fn(Size, TestId, Event)) -> List<Scorecard> {
   claim if succeeds { result.size == script.submissions.size }
   claim if succeeds {
-    every id, outcome in result { outcome.is_fair(setup_of(script, id)) }
+    every id, card in result { card.is_final(plan_of(script, id)) }
   }
 
   var host = Host(script)
+  for id in 0..script.submissions.size { host.await_next_test(id, script.submissions[id].arrival) }
   loop {
     host.admit(observe)
     host.grant_cores(observe)
@@ -74,53 +91,57 @@ pub fn run(script: Script, observe: fn(Size, JobId, Event)) -> List<Outcome> {
     panic("every core and page has been given back")
   }
 
-  host.outcomes.map(outcome => outcome else panic("every submission has ended"))
+  for id, card in host.cards {
+    if card.next_terms(script, id) is not none { panic("every submission has ended") }
+  }
+
+  host.cards
 }
 
-// The main promise, given that `run` only returns fair outcomes. Take two scripts with the same
-// programs and slice, and a submission in each with the same program and limits. Whatever else is
-// submitted, and whenever, and whatever cores and memory the machines have, those two get the same
-// verdict and the same charges.
+// The main promise, given that `run` only returns final scorecards. Take two scripts with the same
+// programs and slice, and a submission in each with the same program, limits and suite. Whatever
+// else is submitted, and whenever, and whatever cores and memory the machines have, those two get
+// the same verdict and the same charges in each test, and skip the same tests.
 pub proof fn load_changes_nothing(
   busy: Script,
   busy_id: JobId,
-  crowded: Outcome,
+  crowded: Scorecard,
   quiet: Script,
   quiet_id: JobId,
-  lone: Outcome,
+  lone: Scorecard,
 ) {
   require busy_id < busy.submissions.size, quiet_id < quiet.submissions.size
   require identical(busy.code, quiet.code), busy.machine.slice == quiet.machine.slice
   require busy.submissions[busy_id].program == quiet.submissions[quiet_id].program
   require busy.submissions[busy_id].allowance == quiet.submissions[quiet_id].allowance
-  require crowded.is_fair(setup_of(busy, busy_id)), lone.is_fair(setup_of(quiet, quiet_id))
-  claim crowded.meter == lone.meter and crowded.history == lone.history
-  claim crowded.frozen == lone.frozen
-
-  job.fair_outcomes_agree(setup_of(busy, busy_id), crowded, lone)
+  require suite_of(busy, busy_id) == suite_of(quiet, quiet_id)
+  require crowded.is_final(plan_of(busy, busy_id)), lone.is_final(plan_of(quiet, quiet_id))
+  claim crowded.outcomes.size == lone.outcomes.size
+  claim every at, outcome in crowded.outcomes { outcome.agrees_with(lone.outcomes[at]) }
 }
 
 fn Host.new(script: read Script) -> Host {
   claim identical(result.script, script)
 
   count = script.submissions.size
-  ids = List.filled_by(count, id => Size(id))
   Host {
     script,
     free_cores: script.machine.cores,
     free_memory: script.machine.memory,
-    not_started: Deque.of(ids.sorted_by(id => script.submissions[id].arrival)),
     jobs: List.filled(count, none),
-    outcomes: List.filled(count, none),
+    cards: List.filled(count, Scorecard()),
   }
 }
 
 fn Host.job(self, id: JobId) -> edit Job { @jobs[id] else panic("the job is under way") }
 
+fn Host.current_test(self, id: JobId) -> TestId {
+  TestId { submission: id, test: @cards[id].outcomes.size }
+}
+
 fn Host.next_moment(self) -> Size? {
   next_timer = @timers.peek()?.due
-  id = @not_started.first() else return next_timer
-  arrival = @script.submissions[id].arrival
+  arrival = @not_started.peek()?.time else return next_timer
   if arrival > @now { min(arrival, next_timer else arrival) } else { next_timer }
 }
 
@@ -137,38 +158,56 @@ fn Host.pop_due_timer(edit self) -> JobId? {
   if @timers.peek()?.due == @now { @timers.pop(fires_before)?.job } else { none }
 }
 
-// Sets aside each submission's whole memory limit, so that no allocation can fail for want of it.
-fn Host.admit(edit self, observe: fn(Size, JobId, Event)) {
-  while @not_started.first() is some(id) {
-    submission = @script.submissions[id]
-    memory = submission.allowance.limits.memory
-    if submission.arrival > @now or memory > @free_memory { return }
+// Adds a submission's next test to the arrivals, unless it has no more to run.
+fn Host.await_next_test(edit self, id: JobId, time: Size) {
+  proved require @places(id) == 0 and @arrival_of(id) == time and @jobs[id] is none
 
-    @not_started.pop_front()
+  terms = @cards[id].next_terms(@script, id) else return
+  @not_started.push(
+    Arrival { time, job: id, memory: terms.allowance.limits.memory },
+    arrives_before,
+  )
+}
+
+// Sets aside each test's whole memory limit, so that no allocation can fail for want of it.
+fn Host.admit(edit self, observe: fn(Size, TestId, Event)) {
+  while @not_started.peek() is some(Arrival { time, job: id, memory }) {
+    if time > @now or memory > @free_memory { return }
+
+    @not_started.pop(arrives_before)
     prove @places(id) == 0
     prove every timer in @timers.items() { timer.job != id }
     prove every queued in @run_queue.items() { queued != id }
     @free_memory -= memory
-    @jobs[id] = Box.of(Job(@script, id, @now))
-    observe(@now, id, :started)
-    @schedule(id, observe)
+    terms = @cards[id].next_terms(@script, id) else panic("a skipped test doesn't arrive")
+    @jobs[id] = Box.of(Job(@script, id, terms, @now - time))
+    test = @current_test(id)
+    observe(@now, test, :started)
+
+    // If a test takes no time, the next one arrives now too, and goes before later submissions.
+    is_last = test.test == @script.suite_of(id).tests.size - 1
+    if @job(id).owed.span == 0 and not is_last {
+      @fire(id, observe)
+    } else {
+      @schedule(id, observe)
+    }
   }
 }
 
 // Nobody starts a turn before the head of the queue, so narrow families can't starve a wide one.
-fn Host.grant_cores(edit self, observe: fn(Size, JobId, Event)) {
+fn Host.grant_cores(edit self, observe: fn(Size, TestId, Event)) {
   (now, slice) = (@now, @script.machine.slice)
   while @run_queue.first() is some(id) and @job(id).owed.cores <= @free_cores {
     @run_queue.pop_front()
     prove @places(id) == 0 and @accounted_until(id) == @job(id).queued_at
     prove every queued in @run_queue.items() { queued != id }
     @job(id).start_turn(now, slice)
-    observe(now, id, :granted(@job(id).owed.cores))
+    observe(now, @current_test(id), :granted(@job(id).owed.cores))
     @serve(id)
   }
 }
 
-fn Host.schedule(edit self, id: JobId, observe: fn(Size, JobId, Event)) {
+fn Host.schedule(edit self, id: JobId, observe: fn(Size, TestId, Event)) {
   proved require @is_in_hand(id)
 
   job = @job(id)
@@ -177,7 +216,7 @@ fn Host.schedule(edit self, id: JobId, observe: fn(Size, JobId, Event)) {
 
   @job(id).start_waiting(@now)
   @run_queue.push_back(id)
-  observe(@now, id, :queued(cores))
+  observe(@now, @current_test(id), :queued(cores))
 }
 
 fn Host.serve(edit self, id: JobId) {
@@ -187,15 +226,15 @@ fn Host.serve(edit self, id: JobId) {
   @set_timer(id, @job(id).book())
 }
 
-fn Host.fire(edit self, id: JobId, observe: fn(Size, JobId, Event)) {
+fn Host.fire(edit self, id: JobId, observe: fn(Size, TestId, Event)) {
   proved require @is_in_hand(id)
 
-  (now, script) = (@now, @script)
+  (now, script, test) = (@now, @script, @current_test(id))
   @free_cores += @job(id).owed.cores
-  @job(id).advance(script.code, event => observe(now, id, event))
+  @job(id).advance(script.code, event => observe(now, test, event))
   if @job(id).is_gone() {
     @retire(id)
-    observe(now, id, :gone)
+    observe(now, test, :gone)
   } else {
     @schedule(id, observe)
   }
@@ -204,8 +243,10 @@ fn Host.fire(edit self, id: JobId, observe: fn(Size, JobId, Event)) {
 fn Host.retire(edit self, id: JobId) {
   proved require @is_in_hand(id)
 
-  submission = @script.submissions[id]
-  @outcomes[id] = @job(id).outcome(@now - submission.arrival)
-  @free_memory += submission.allowance.limits.memory
+  arrival = @script.submissions[id].arrival + @cards[id].wall
+  outcome = @job(id).outcome(@now - arrival)
+  @free_memory += outcome.meter.limits.memory
   @jobs[id] = none
+  @cards[id].record(outcome)
+  @await_next_test(id, @now)
 }

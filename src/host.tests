@@ -1,14 +1,17 @@
 import ./family { Census, History }
-import ./job { Delays }
+import ./job { Delays, Outcome }
 import ./meter { Breach }
 import ./model { World }
 import ./script { parse }
 import ./worlds { random_crowd, random_world, script_text }
 
 // Runs a script whose lines are separated by semicolons.
-fn run_lines(lines: Str) -> List<Outcome> {
+fn score_lines(lines: Str) -> List<Scorecard> {
   run(parse(lines.replace(";", "\n")), (_, _, _) => {})
 }
+
+// Returns the outcome of every test that ran, in the script's order.
+fn run_lines(lines: Str) -> List<Outcome> { score_lines(lines).flat_map(card => card.outcomes) }
 
 test "a crowd delays a submission far past its elapsed limit, and it still passes" {
   alone = "machine cores=1; program work; compute 30ms; end; submit a work cpu=30ms elapsed=30ms"
@@ -71,8 +74,8 @@ test "a runaway is frozen first, and gives up its core while it's removed" {
     + "submit a bomb; submit b bomb"
   var events = List<(Size, Event)>()
   outcomes = run(parse(text.replace(";", "\n")), (now, id, event) => {
-    if id == 0 { events.push((now, event)) }
-  })
+    if id.submission == 0 { events.push((now, event)) }
+  }).flat_map(card => card.outcomes)
 
   breach = Breach { resource: :processes, reached: 3 }
   expect events.last_items(4)
@@ -85,6 +88,45 @@ test "a run that outlasts the clock fails" {
   setup = "machine memory=256MiB; limits elapsed=1100000000s; program p; sleep 1100000000s; end"
   queue = List.filled_by(70, index => "submit s{index} p").join(";")
   expect run_lines("{setup}; {queue}") fails ClockOverflow {}
+}
+
+fn verdict(outcome: Outcome) -> Text { outcome.meter.breach?.limit_name() else "finished" }
+
+test "tests go on after a stopped one, until a sum is over its total" {
+  (total, expected) = each(
+    ("total-cpu=21us", "finished cpu finished"),
+    ("total-cpu=20us", "finished cpu total-cpu"),
+    ("total-cpu=16us", "finished cpu total-cpu"),
+    ("total-cpu=15us", "finished cpu"),
+    ("total-cpu=14us", "finished total-cpu"),
+    ("total-elapsed=15us", "finished cpu"),
+    ("total-elapsed=0s", "total-elapsed"),
+  )
+
+  outcomes = run_lines(
+    "program p; repeat n; compute 5us; end; end; submit a p suite=s cpu=10us;"
+      + "suite s {total}; test a; test b n=3; test c; end"
+  )
+
+  expect outcomes.map(verdict).join(" ") == expected
+}
+
+test "a later test waits for memory behind earlier arrivals, and by its submit line in a tie" {
+  outcomes = run_lines(
+    "machine memory=256MiB; program p; compute 10us; end; suite s; test a; test b; end;"
+      + "submit above p at=10us; submit me p suite=s; submit below p at=10us; submit early p at=9us"
+  )
+
+  expect outcomes.map(outcome => outcome.delays.memory_wait) == [10, 0, 20, 30, 1]
+}
+
+test "tests that take no time all go before a later submission that arrives with them" {
+  outcomes = run_lines(
+    "program empty; end; suite s; test a; test b; test c memory=4GiB; end; submit a empty suite=s;"
+      + "program p; compute 10us; end; submit b p"
+  )
+
+  expect outcomes.map(outcome => outcome.wall) == [0, 0, 0, 10]
 }
 
 fn run_world(world: World) -> List<Outcome> { run_lines(script_text(world)) }

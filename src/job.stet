@@ -1,4 +1,4 @@
-// A submission that has started: its family, what the host owes it, and how long it has waited.
+// A test that has started: its family, what the host owes it, and how long it has waited.
 import ./alone { Setup, Steps, setup_of }
 import ./code { Code }
 import ./family { Call, Census, Demand, Family, History, Terms }
@@ -8,7 +8,7 @@ import ./script { Script }
 
 const reap_microseconds = 10
 
-// A position in the script's list of submissions.
+// A position in the script's list of submissions, each of which has one job at a time.
 pub type JobId = Size
 
 // Wall time that's the host's doing. None of it is charged to the submission.
@@ -84,22 +84,23 @@ pub spec fn Outcome.is_fair(self, setup: Setup?) -> Bool {
     }
 }
 
+pub spec fn Outcome.agrees_with(self, other: Outcome) -> Bool {
+  @meter == other.meter and @history == other.history and @frozen == other.frozen
+}
+
 // A setup has only one fair verdict, with one set of charges.
 pub proof fn fair_outcomes_agree(setup: Setup?, a: Outcome, b: Outcome) {
   require a.is_fair(setup), b.is_fair(setup)
-  claim a.meter == b.meter and a.history == b.history and a.frozen == b.frozen
+  claim a.agrees_with(b)
 }
 
-pub fn Job.new(script: Script, id: JobId, now: Size) -> Job {
-  claim identical(result.setup, setup_of(script, id))
-  claim script.submissions.get(id)?.arrival == now - result.age()
-  claim result.delays == Delays { memory_wait: result.age() }
+pub fn Job.new(script: Script, id: JobId, terms: Terms, memory_wait: Size) -> Job {
+  claim identical(result.setup, setup_of(script, id, terms))
+  claim result.age() == memory_wait and result.delays == Delays { memory_wait }
 
-  submission = script.submissions[id]
-  terms = Terms { allowance: submission.allowance }
-  family = Family(script.code, submission.program, terms, script.machine.slice)
-  delays = Delays { memory_wait: now - submission.arrival }
-  Job { owed: family.demand(), family, delays, setup: proof_only(setup_of(script, id)) }
+  family = Family(script.code, script.submissions[id].program, terms, script.machine.slice)
+  delays = Delays { memory_wait }
+  Job { owed: family.demand(), family, delays, setup: proof_only(setup_of(script, id, terms)) }
 }
 
 pub fn Job.is_gone(self) -> Bool { @family.is_gone() }

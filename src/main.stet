@@ -24,14 +24,14 @@ fn run(options: Options) {
   var script = parse(input.read_all().utf8_lossy())
   if options.alone is some(name) { script.keep_only(name) }
 
-  outcomes = host.run(script, (now, id, event) => {
+  cards = host.run(script, (now, id, event) => {
     if options.trace { Console.print(timeline.line(script, now, id, event)) }
   })
 
   io.with_stdout(print => {
-    for id, outcome in outcomes {
+    for id, card in cards {
       if id > 0 or options.trace { print("\n") }
-      print(report.explain(script.submissions[id].name, outcome))
+      print(report.explain_submission(script, id, card))
     }
   }) catch cause {
     fail OutputLost { cause }

@@ -1,10 +1,25 @@
 // Explains a verdict to the candidate, with the measurements behind it.
 import ./family { Census }
-import ./job { Outcome }
+import ./job { JobId, Outcome }
 import ./meter { Breach, Resource }
+import ./scorecard { Scorecard }
+import ./script { Script, TestId }
 import ./units { format_time }
 
-pub fn explain(name: Str, outcome: Outcome) -> Text {
+pub fn explain_submission(script: Script, id: JobId, card: Scorecard) -> Text {
+  blocks = List.filled_by(script.suite_of(id).tests.size, test => {
+    name = script.name_of(TestId { submission: id, test })
+    if card.outcomes.get(test) is some(outcome) {
+      explain(name, outcome)
+    } else {
+      "{name}: skipped\n"
+    }
+  })
+
+  blocks.join("\n")
+}
+
+fn explain(name: Str, outcome: Outcome) -> Text {
   var text = "{name}: {verdict(outcome)}\n"
   for resource in Resource.all { text.add(row(resource.name, usage(outcome, resource))) }
 

@@ -7,8 +7,8 @@ import ./worlds { random_world, script_text, step_text }
 // Returns the lines of the last submission's report. The script's lines are separated by
 // semicolons.
 fn last_report(lines: Str) -> List<Text> {
-  outcomes = host.run(parse(lines.replace(";", "\n")), (_, _, _) => {})
-  explain("ana", outcomes[outcomes.size - 1]).lines().map(line => copy line)
+  cards = host.run(parse(lines.replace(";", "\n")), (_, _, _) => {})
+  explain("ana", cards[cards.size - 1].outcomes[0]).lines().map(line => copy line)
 }
 
 test "the host is blamed only when the wall time is over the elapsed limit" {
@@ -103,7 +103,7 @@ test "every word of a report matches the model's" {
   for seed in 0..1000 {
     world = random_world(seed)
     text = script_text(world)
-    outcomes = host.run(parse(text), (_, _, _) => {})
+    outcomes = host.run(parse(text), (_, _, _) => {}).flat_map(card => card.outcomes)
     for id, run in model.simulate(world) {
       // The model has no line numbers, so look in the script for the step that it refused.
       line = outcomes[id].history.refused_call?.line else 0

@@ -3,7 +3,7 @@ import ./allowance { Allowance, Override }
 import ./assembler { Assembler }
 import ./code { Code, ProgramId }
 import ./line { Line, Mistake }
-import ./suite { Suite, SuiteId, SuiteReader }
+import ./suite { Suite, SuiteId, SuiteReader, single_run }
 import ./units { Amount, Positive }
 
 pub data Machine {
@@ -28,6 +28,20 @@ pub type Script {
   pub readonly code: Code,
   pub readonly suites: List<Suite>,
   pub readonly submissions: List<Submission>,
+}
+
+pub fn Script.suite_of(self, submission: Size) -> read Suite {
+  if @submissions[submission].suite is some(id) { @suites[id] } else { single_run }
+}
+
+// The positions of a submission in the script, and of a test in that submission's suite.
+pub data TestId { submission: Size, test: Size }
+
+// The name that reports and the trace use.
+pub fn Script.name_of(self, id: TestId) -> Text {
+  submission = @submissions[id.submission]
+  suite = submission.suite else return submission.name
+  "{submission.name}/{@suites[suite].tests[id.test].name}"
 }
 
 pub data NoSuchSubmission { name: Text }

@@ -15,6 +15,9 @@ pub data Suite {
   tests: List<Test> = [],
 }
 
+// A submission with no suite runs as if it had this one.
+pub const single_run = Suite { name: "", tests: [Test { name: "", line: 0 }] }
+
 pub fn Test.allowance(self, submitted: Allowance) -> Allowance {
   var allowance = submitted
   for override in @overrides { allowance.apply(override) }

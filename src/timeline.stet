@@ -1,12 +1,12 @@
 // The lines of --trace, which show what the kernel did and when.
 import ./code { Action, Code }
-import ./job { Event, JobId }
-import ./script { Script }
+import ./job { Event }
+import ./script { Script, TestId }
 import ./units { Unit, format_time, page_bytes }
 
-pub fn line(script: Script, now: Size, id: JobId, event: Event) -> Text {
+pub fn line(script: Script, now: Size, id: TestId, event: Event) -> Text {
   seconds = "{now / 1_000_000}.{(now % 1_000_000).zero_pad(6)}"
-  "{seconds} {script.submissions[id].name}: {describe_event(script.code, event)}"
+  "{seconds} {script.name_of(id)}: {describe_event(script.code, event)}"
 }
 
 fn describe_event(code: Code, event: Event) -> Text {

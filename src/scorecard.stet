@@ -1,0 +1,71 @@
+// The tests that a submission has taken so far, what they add up to, and which comes next.
+import ./alone { Plan, Setup, plan_of, setup_of }
+import ./family { Terms }
+import ./job { Delays, JobId, Outcome }
+import ./meter { Budget, Budgets }
+import ./script { Script }
+
+pub type Scorecard {
+  pub readonly outcomes: List<Outcome> = [],  // In the suite's order. A skipped test has none.
+  pub readonly cpu: i128 = 0,  // On many cores, this can be far more than the wall clock holds.
+  pub readonly elapsed: Size = 0,
+  pub readonly wall: Size = 0,
+  pub readonly delays: Delays = Delays {},
+}
+  claim @cpu == @outcomes.sum(outcome => outcome.meter.used.cpu)
+  claim @elapsed == @outcomes.sum(outcome => outcome.meter.used.elapsed)
+  claim @wall == @outcomes.sum(outcome => outcome.wall)
+  claim @delays.memory_wait == @outcomes.sum(outcome => outcome.delays.memory_wait)
+  claim @delays.core_wait == @outcomes.sum(outcome => outcome.delays.core_wait)
+  claim @delays.cleanup == @outcomes.sum(outcome => outcome.delays.cleanup)
+  claim @wall == @elapsed + @delays.memory_wait + @delays.core_wait + @delays.cleanup
+
+pub fn Scorecard.new() -> Scorecard { Scorecard {} }
+
+pub fn Scorecard.record(edit self, outcome: Outcome) {
+  claim identical(@outcomes, old @outcomes + [outcome]) and @wall == old @wall + outcome.wall
+
+  @cpu += outcome.meter.used.cpu
+  @elapsed += outcome.meter.used.elapsed
+  @wall += outcome.wall
+  @delays.memory_wait += outcome.delays.memory_wait
+  @delays.core_wait += outcome.delays.core_wait
+  @delays.cleanup += outcome.delays.cleanup
+  @outcomes.push(outcome)
+}
+
+// Returns none after the suite's last test, or once a sum is over its total.
+pub fn Scorecard.next_terms(self, script: Script, id: JobId) -> Terms? {
+  claim identical(
+    @next_setup(plan_of(script, id)),
+    if result is some(terms) { setup_of(script, id, terms) } else { none },
+  )
+
+  suite = script.suite_of(id)
+  test = try suite.tests.get(@outcomes.size)
+  var budgets = Budgets {}
+  if suite.total_cpu is some(limit) { budgets.cpu = try budget(limit, @cpu) }
+  if suite.total_elapsed is some(limit) { budgets.elapsed = try budget(limit, @elapsed) }
+  Terms { allowance: test.allowance(script.submissions[id].allowance), n: test.n, budgets }
+}
+
+fn budget(limit: Size, spent: i128) -> Budget? {
+  if spent > limit { none } else { Budget { limit, spent: Size(spent) } }
+}
+
+spec fn setup_after(plan: Plan?, earlier: [Outcome]) -> Setup? {
+  cpu = earlier.sum(outcome => outcome.meter.used.cpu)
+  elapsed = earlier.sum(outcome => outcome.meter.used.elapsed)
+  (try plan).setup(earlier.size, cpu, elapsed)
+}
+
+pub spec fn Scorecard.next_setup(self, plan: Plan?) -> Setup? { setup_after(plan, @outcomes) }
+
+// Each test was due to run, ended as it would have alone, and left nothing behind.
+pub spec fn Scorecard.is_fair(self, plan: Plan?) -> Bool {
+  every at, outcome in @outcomes { outcome.is_fair(setup_after(plan, @outcomes[..at])) }
+}
+
+pub spec fn Scorecard.is_final(self, plan: Plan?) -> Bool {
+  @is_fair(plan) and @next_setup(plan) is none
+}
