@@ -31,7 +31,7 @@ fn run(options: Options) {
   io.with_stdout(print => {
     for id, card in cards {
       if id > 0 or options.trace { print("\n") }
-      print(report.explain_submission(script, id, card))
+      report.write(script, id, card, print)
     }
   }) catch cause {
     fail OutputLost { cause }

@@ -120,3 +120,138 @@ test "--alone gives the same charges, without the waiting" with scenarios {
       == CommandResult { exit_code: 2, stderr: "verdicts: there's no submission named 'zed'\n" }
   })
 }
+
+fn expect_output(arguments: Str, script: Str, expected: Str) {
+  with_tool(() => {
+    expect run_command(arguments, input: script) == CommandResult { stdout: expected }
+  })
+}
+
+test "each test has its own n and limits, and one runs after another is stopped" with scenarios {
+  script = """
+    limits cpu=10ms elapsed=50ms
+    suite sorting
+      test small n=2
+      test large n=20
+      test roomy n=20 cpu=45ms
+    end
+    program quadratic
+      repeat n
+        repeat n
+          compute 100us
+        end
+      end
+    end
+    submit ana quadratic suite=sorting
+    submit ben quadratic
+    """
+
+  expected = """
+    ana: 2 finished, 1 stopped, 0 skipped; first stopped in large by the cpu limit
+      cpu        50.401ms
+      elapsed    50.401ms
+      wall       50.411ms = 50.401ms elapsed + 10us cleanup
+
+    ana/small: finished within its limits
+      cpu        400us of 10ms
+      elapsed    400us of 50ms
+      memory     0B of 256MiB at the peak
+      processes  1 of 32 at the peak
+      output     0B of 1MiB
+      family     1 started, 1 exited after using 400us of cpu
+      wall       400us = 400us elapsed
+      left       0 processes, 0 pages, 0 timers
+
+    ana/large: stopped by the cpu limit of 10ms: the total reached 10.001ms
+      cpu        10.001ms of 10ms
+      elapsed    10.001ms of 50ms
+      memory     0B of 256MiB at the peak
+      processes  1 of 32 at the peak
+      output     0B of 1MiB
+      family     1 started, 0 exited after using 0s of cpu
+      wall       10.011ms = 10.001ms elapsed + 10us cleanup
+      frozen     1 process, 0 pages, 1 timer
+      left       0 processes, 0 pages, 0 timers
+
+    ana/roomy: finished within its limits
+      cpu        40ms of 45ms
+      elapsed    40ms of 50ms
+      memory     0B of 256MiB at the peak
+      processes  1 of 32 at the peak
+      output     0B of 1MiB
+      family     1 started, 1 exited after using 40ms of cpu
+      wall       40ms = 40ms elapsed
+      left       0 processes, 0 pages, 0 timers
+
+    ben: finished within its limits
+      cpu        100us of 10ms
+      elapsed    100us of 50ms
+      memory     0B of 256MiB at the peak
+      processes  1 of 32 at the peak
+      output     0B of 1MiB
+      family     1 started, 1 exited after using 100us of cpu
+      wall       100us = 100us elapsed
+      left       0 processes, 0 pages, 0 timers
+
+    """
+
+  expect_output("", script, expected)
+}
+
+test "crossing a total stops the running test, and skips the rest" with scenarios {
+  script = """
+    limits cpu=20ms cores=2
+    program main
+      spawn worker
+      spawn worker
+      wait
+    end
+    program worker
+      repeat n
+        compute 1ms
+      end
+    end
+    submit cai main suite=graphs
+    suite graphs total-cpu=10ms total-elapsed=1s
+      test small n=3
+      test large n=5
+      test huge n=50
+      test last
+    end
+    """
+
+  expected = """
+    cai: 1 finished, 1 stopped, 2 skipped; first stopped in large by the total-cpu limit
+      cpu        10.002ms of 10ms
+      elapsed    5.003ms of 1s
+      wall       5.033ms = 5.003ms elapsed + 30us cleanup
+
+    cai/small: finished within its limits
+      cpu        6.003ms of 20ms
+      elapsed    3.003ms of 5s
+      memory     0B of 256MiB at the peak
+      processes  3 of 32 at the peak
+      output     0B of 1MiB
+      family     3 started, 3 exited after using 6.003ms of cpu
+      wall       3.003ms = 3.003ms elapsed
+      left       0 processes, 0 pages, 0 timers
+
+    cai/large: stopped by the total-cpu limit of 10ms: the total reached 10.002ms
+      cpu        3.999ms of 20ms
+      elapsed    2ms of 5s
+      memory     0B of 256MiB at the peak
+      processes  3 of 32 at the peak
+      output     0B of 1MiB
+      family     3 started, 0 exited after using 0s of cpu
+      wall       2.03ms = 2ms elapsed + 30us cleanup
+      frozen     3 processes, 0 pages, 2 timers
+      left       0 processes, 0 pages, 0 timers
+
+    cai/huge: skipped
+
+    cai/last: skipped
+
+    """
+
+  expect_output("", script, expected)
+}

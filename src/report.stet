@@ -1,22 +1,60 @@
 // Explains a verdict to the candidate, with the measurements behind it.
 import ./family { Census }
-import ./job { JobId, Outcome }
+import ./job { Delays, JobId, Outcome }
 import ./meter { Breach, Resource }
 import ./scorecard { Scorecard }
 import ./script { Script, TestId }
-import ./units { format_time }
+import ./suite { Suite }
+import ./units { Amount, format_time }
 
-pub fn explain_submission(script: Script, id: JobId, card: Scorecard) -> Text {
-  blocks = List.filled_by(script.suite_of(id).tests.size, test => {
+// Prints a submission's report: a summary if it has a suite, and then a block for each test.
+pub fn write<E>(script: Script, id: JobId, card: Scorecard, print: fn([u8]) fails E) {
+  submission = script.submissions[id]
+  suite = script.suite_of(id)
+  if submission.suite is none { return print(explain(submission.name, card.outcomes[0])) }
+
+  print(summarize(submission.name, suite, card))
+  for test in 0..suite.tests.size {
     name = script.name_of(TestId { submission: id, test })
-    if card.outcomes.get(test) is some(outcome) {
-      explain(name, outcome)
-    } else {
-      "{name}: skipped\n"
+    print("\n")
+    match card.outcomes.get(test) {
+      some(outcome) => print(explain(name, outcome))
+      none => print("{name}: skipped\n")
     }
-  })
+  }
+}
 
-  blocks.join("\n")
+data Tally { finished: Size, stopped: Size, skipped: Size }
+
+fn tally(suite: Suite, card: Scorecard) -> Tally {
+  claim result.finished == card.outcomes.count(outcome => outcome.meter.breach is none)
+  claim result.stopped == card.outcomes.count(outcome => outcome.meter.breach is not none)
+  claim result.finished + result.stopped + result.skipped == suite.tests.size
+
+  taken = card.outcomes.size
+  finished = card.outcomes.count(outcome => outcome.meter.breach is none)
+  Tally { finished, stopped: taken - finished, skipped: suite.tests.size - taken }
+}
+
+fn summarize(name: Str, suite: Suite, card: Scorecard) -> Text {
+  Tally { finished, stopped, skipped } = tally(suite, card)
+  "{name}: {finished} finished, {stopped} stopped, {skipped} skipped{first_stop(suite, card)}\n"
+    + row("cpu", summed_time(card.cpu, suite.total_cpu))
+    + row("elapsed", summed_time(card.elapsed, suite.total_elapsed))
+    + row("wall", wall_time(card.wall, card.elapsed, card.delays))
+}
+
+fn first_stop(suite: Suite, card: Scorecard) -> Text {
+  for test, outcome in card.outcomes {
+    breach = outcome.meter.breach else continue
+    return "; first stopped in {suite.tests[test].name} by the {breach.limit_name()} limit"
+  }
+
+  ""
+}
+
+fn summed_time(sum: i128, total: Amount?) -> Text {
+  if total is some(limit) { "{format_time(sum)} of {format_time(limit)}" } else { format_time(sum) }
 }
 
 fn explain(name: Str, outcome: Outcome) -> Text {
@@ -26,7 +64,7 @@ fn explain(name: Str, outcome: Outcome) -> Text {
   history = outcome.history
   exits = "{history.exited} exited after using {format_time(history.exited_cpu)} of cpu"
   text.add(row("family", "{history.started} started, {exits}"))
-  text.add(row("wall", wall_time(outcome)))
+  text.add(row("wall", wall_time(outcome.wall, outcome.meter.used.elapsed, outcome.delays)))
   if outcome.frozen is some(census) { text.add(row("frozen", describe_census(census))) }
   text.add(row("left", describe_census(outcome.left)))
   text
@@ -81,24 +119,27 @@ fn usage(outcome: Outcome, resource: Resource) -> Text {
   "{used} of {limit}{if resource is :memory | :processes { " at the peak" } else { "" }}"
 }
 
-fn wall_time(outcome: Outcome) -> Text {
-  terms = wall_parts(outcome).map(part => "{format_time(part.time)} {part.reason}")
-  "{format_time(outcome.wall)} = {terms.join(" + ")}"
+fn wall_time(wall: Size, elapsed: Size, delays: Delays) -> Text {
+  proved require wall == elapsed + delays.memory_wait + delays.core_wait + delays.cleanup
+
+  terms = wall_parts(elapsed, delays).map(part => "{format_time(part.time)} {part.reason}")
+  "{format_time(wall)} = {terms.join(" + ")}"
 }
 
 data WallPart { time: Size, reason: Text }
 
-fn wall_parts(outcome: Outcome) -> List<WallPart> {
-  claim result.sum(each => each.time) == outcome.wall
+fn wall_parts(elapsed: Size, delays: Delays) -> List<WallPart> {
+  claim result.sum(each => each.time)
+    == elapsed + delays.memory_wait + delays.core_wait + delays.cleanup
 
-  parts: List<WallPart> = [WallPart { time: outcome.meter.used.elapsed, reason: "elapsed" }]
-  delays = [
-    WallPart { time: outcome.delays.memory_wait, reason: "waiting for memory" },
-    WallPart { time: outcome.delays.core_wait, reason: "waiting for a core" },
-    WallPart { time: outcome.delays.cleanup, reason: "cleanup" },
+  parts: List<WallPart> = [WallPart { time: elapsed, reason: "elapsed" }]
+  waits = [
+    WallPart { time: delays.memory_wait, reason: "waiting for memory" },
+    WallPart { time: delays.core_wait, reason: "waiting for a core" },
+    WallPart { time: delays.cleanup, reason: "cleanup" },
   ]
 
-  parts + delays.filter(delay => delay.time > 0)
+  parts + waits.filter(wait => wait.time > 0)
 }
 
 fn describe_census(census: Census) -> Text {

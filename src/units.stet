@@ -52,7 +52,7 @@ pub fn Unit.format(self, amount: Int) -> Text {
   }
 }
 
-pub fn format_time(microseconds: Int) -> Text {
+pub fn format_time(microseconds: i128) -> Text {
   match microseconds {
     1..=999 => "{microseconds}us"
     1000..=999_999 => "{decimal(microseconds, 3)}ms"
@@ -60,9 +60,9 @@ pub fn format_time(microseconds: Int) -> Text {
   }
 }
 
-fn decimal(number: Int, places: u8) -> Text {
+fn decimal(number: i128, places: u8) -> Text {
   one = 10.pow(places)
-  "{number / one}.{(number % one).zero_pad(places)}".without_trailing_zeros()
+  "{number / one}.{Int(number % one).zero_pad(places)}".without_trailing_zeros()
 }
 
 // Uses the largest unit that divides the size.

@@ -27,3 +27,7 @@ test "amounts are shown in the largest unit that keeps them exact" {
 test "what's shown reads back the same" (unit: Unit, amount: Amount) {
   expect unit.parse(unit.format(amount)) == amount
 }
+
+test "a sum of times can be too large for an Int" {
+  expect format_time(i128(Int.max_value()) * 1000 + 1) == "9223372036854775.807001s"
+}
