@@ -255,3 +255,287 @@ test "crossing a total stops the running test, and skips the rest" with scenario
 
   expect_output("", script, expected)
 }
+
+test "a tie names the test's own limit, and using exactly a total skips nothing" with scenarios {
+  script = """
+    program work
+      compute 1ms
+    end
+    program nap
+      sleep 999us
+    end
+    suite tie total-cpu=1500us total-elapsed=1500us
+      test a
+      test b cpu=500us
+      test c
+    end
+    suite exact total-elapsed=1ms
+      test a
+      test b
+      test c
+    end
+    submit dee work suite=tie
+    submit eli nap suite=exact
+    """
+
+  expected = """
+    dee: 1 finished, 1 stopped, 1 skipped; first stopped in b by the cpu limit
+      cpu        1.501ms of 1.5ms
+      elapsed    1.501ms of 1.5ms
+      wall       1.511ms = 1.501ms elapsed + 10us cleanup
+
+    dee/a: finished within its limits
+      cpu        1ms of 1s
+      elapsed    1ms of 5s
+      memory     0B of 256MiB at the peak
+      processes  1 of 32 at the peak
+      output     0B of 1MiB
+      family     1 started, 1 exited after using 1ms of cpu
+      wall       1ms = 1ms elapsed
+      left       0 processes, 0 pages, 0 timers
+
+    dee/b: stopped by the cpu limit of 500us: the total reached 501us
+      cpu        501us of 500us
+      elapsed    501us of 5s
+      memory     0B of 256MiB at the peak
+      processes  1 of 32 at the peak
+      output     0B of 1MiB
+      family     1 started, 0 exited after using 0s of cpu
+      wall       511us = 501us elapsed + 10us cleanup
+      frozen     1 process, 0 pages, 1 timer
+      left       0 processes, 0 pages, 0 timers
+
+    dee/c: skipped
+
+    eli: 1 finished, 1 stopped, 1 skipped; first stopped in b by the total-elapsed limit
+      cpu        2us
+      elapsed    1.001ms of 1ms
+      wall       1.011ms = 1.001ms elapsed + 10us cleanup
+
+    eli/a: finished within its limits
+      cpu        1us of 1s
+      elapsed    1ms of 5s
+      memory     0B of 256MiB at the peak
+      processes  1 of 32 at the peak
+      output     0B of 1MiB
+      family     1 started, 1 exited after using 1us of cpu
+      wall       1ms = 1ms elapsed
+      left       0 processes, 0 pages, 0 timers
+
+    eli/b: stopped by the total-elapsed limit of 1ms: the total reached 1.001ms
+      cpu        1us of 1s
+      elapsed    1us of 5s
+      memory     0B of 256MiB at the peak
+      processes  1 of 32 at the peak
+      output     0B of 1MiB
+      family     1 started, 0 exited after using 0s of cpu
+      wall       11us = 1us elapsed + 10us cleanup
+      frozen     1 process, 0 pages, 1 timer
+      left       0 processes, 0 pages, 0 timers
+
+    eli/c: skipped
+
+    """
+
+  expect_output("", script, expected)
+}
+
+const crowded_suite = """
+  machine cores=1 memory=8MiB slice=1ms
+  limits memory=4MiB elapsed=3ms
+  program solve
+    compute 2ms
+  end
+  suite pair total-elapsed=4ms
+    test a
+    test b memory=8MiB
+  end
+  submit ana solve suite=pair
+  submit ben solve
+  submit cai solve at=1ms
+  """
+
+test "each test waits for memory and cores as any arrival does" with scenarios {
+  expected = """
+    ana: 2 finished, 0 stopped, 0 skipped
+      cpu        4ms
+      elapsed    4ms of 4ms
+      wall       8ms = 4ms elapsed + 3ms waiting for memory + 1ms waiting for a core
+
+    ana/a: finished within its limits
+      cpu        2ms of 1s
+      elapsed    2ms of 3ms
+      memory     0B of 4MiB at the peak
+      processes  1 of 32 at the peak
+      output     0B of 1MiB
+      family     1 started, 1 exited after using 2ms of cpu
+      wall       3ms = 2ms elapsed + 1ms waiting for a core
+      left       0 processes, 0 pages, 0 timers
+
+    ana/b: finished within its limits, and only looked slow because the host was busy
+      cpu        2ms of 1s
+      elapsed    2ms of 3ms
+      memory     0B of 8MiB at the peak
+      processes  1 of 32 at the peak
+      output     0B of 1MiB
+      family     1 started, 1 exited after using 2ms of cpu
+      wall       5ms = 2ms elapsed + 3ms waiting for memory
+      left       0 processes, 0 pages, 0 timers
+
+    ben: finished within its limits, and only looked slow because the host was busy
+      cpu        2ms of 1s
+      elapsed    2ms of 3ms
+      memory     0B of 4MiB at the peak
+      processes  1 of 32 at the peak
+      output     0B of 1MiB
+      family     1 started, 1 exited after using 2ms of cpu
+      wall       4ms = 2ms elapsed + 2ms waiting for a core
+      left       0 processes, 0 pages, 0 timers
+
+    cai: finished within its limits, and only looked slow because the host was busy
+      cpu        2ms of 1s
+      elapsed    2ms of 3ms
+      memory     0B of 4MiB at the peak
+      processes  1 of 32 at the peak
+      output     0B of 1MiB
+      family     1 started, 1 exited after using 2ms of cpu
+      wall       5ms = 2ms elapsed + 2ms waiting for memory + 1ms waiting for a core
+      left       0 processes, 0 pages, 0 timers
+
+    """
+
+  expect_output("", crowded_suite, expected)
+}
+
+test "--alone runs the whole suite" with scenarios {
+  expected = """
+    ana: 2 finished, 0 stopped, 0 skipped
+      cpu        4ms
+      elapsed    4ms of 4ms
+      wall       4ms = 4ms elapsed
+
+    ana/a: finished within its limits
+      cpu        2ms of 1s
+      elapsed    2ms of 3ms
+      memory     0B of 4MiB at the peak
+      processes  1 of 32 at the peak
+      output     0B of 1MiB
+      family     1 started, 1 exited after using 2ms of cpu
+      wall       2ms = 2ms elapsed
+      left       0 processes, 0 pages, 0 timers
+
+    ana/b: finished within its limits
+      cpu        2ms of 1s
+      elapsed    2ms of 3ms
+      memory     0B of 8MiB at the peak
+      processes  1 of 32 at the peak
+      output     0B of 1MiB
+      family     1 started, 1 exited after using 2ms of cpu
+      wall       2ms = 2ms elapsed
+      left       0 processes, 0 pages, 0 timers
+
+    """
+
+  expect_output("--alone ana", crowded_suite, expected)
+}
+
+test "--trace names each test" with scenarios {
+  script = """
+    program hog
+      repeat n
+        allocate 4KiB
+      end
+    end
+    suite two
+      test big n=2
+      test small
+    end
+    submit ana hog suite=two memory=4KiB at=1ms
+    """
+
+  expected = """
+    0.001000 ana/big: started
+    0.001000 ana/big: needs 1 core
+    0.001000 ana/big: gets 1 core
+    0.001001 ana/big: process 1 asks to allocate 4KiB
+    0.001002 ana/big: process 1 asks to allocate 4KiB
+    0.001002 ana/big: frozen by the memory limit
+    0.001012 ana/big: process 1 is removed
+    0.001012 ana/big: gone
+    0.001012 ana/small: started
+    0.001012 ana/small: needs 1 core
+    0.001012 ana/small: gets 1 core
+    0.001013 ana/small: process 1 asks to allocate 4KiB
+    0.001013 ana/small: process 1 exits
+    0.001013 ana/small: gone
+
+    ana: 1 finished, 1 stopped, 0 skipped; first stopped in big by the memory limit
+      cpu        3us
+      elapsed    3us
+      wall       13us = 3us elapsed + 10us cleanup
+
+    ana/big: stopped by the memory limit of 4KiB: process 1 on line 3 would have made the total 8KiB
+      cpu        2us of 1s
+      elapsed    2us of 5s
+      memory     4KiB of 4KiB at the peak
+      processes  1 of 32 at the peak
+      output     0B of 1MiB
+      family     1 started, 0 exited after using 0s of cpu
+      wall       12us = 2us elapsed + 10us cleanup
+      frozen     1 process, 1 page, 0 timers
+      left       0 processes, 0 pages, 0 timers
+
+    ana/small: finished within its limits
+      cpu        1us of 1s
+      elapsed    1us of 5s
+      memory     4KiB of 4KiB at the peak
+      processes  1 of 32 at the peak
+      output     0B of 1MiB
+      family     1 started, 1 exited after using 1us of cpu
+      wall       1us = 1us elapsed
+      left       0 processes, 0 pages, 0 timers
+
+    """
+
+  expect_output("--trace", script, expected)
+}
+
+test "a skipped test isn't traced, and --alone doesn't take a test's name" with scenarios {
+  script = "program p\nwait\nend\nsuite s total-cpu=0s\ntest a\ntest b\nend\nsubmit cai p suite=s"
+  expected = """
+    0.000000 cai/a: started
+    0.000000 cai/a: needs 1 core
+    0.000000 cai/a: gets 1 core
+    0.000001 cai/a: frozen by the total-cpu limit
+    0.000011 cai/a: process 1 is removed
+    0.000011 cai/a: gone
+
+    cai: 0 finished, 1 stopped, 1 skipped; first stopped in a by the total-cpu limit
+      cpu        1us of 0s
+    """
+
+  with_tool(() => {
+    expect run_command("--trace", input: script).stdout.starts_with(expected)
+    expect run_command("--alone cai/a", input: script)
+      == CommandResult { exit_code: 2, stderr: "verdicts: there's no submission named 'cai/a'\n" }
+  })
+}
+
+test "a mistake about a suite gives no verdicts" with scenarios {
+  (script, message) = each(
+    (
+      "program p; compute 1ms; end; suite sorting; test a; end; submit ana p suite=sortng",
+      "line 7: there's no suite named 'sortng'",
+    ),
+    (
+      "suite wide; test a; test b cores=3; end; machine cores=2; program p; compute 1ms; end;"
+        + "submit ana p suite=wide",
+      "line 3: this test is allowed more cores than the machine has",
+    ),
+  )
+
+  with_tool(() => {
+    expect run_command("", input: script.replace(";", "\n"))
+      == CommandResult { exit_code: 1, stderr: "verdicts: {message}\n" }
+  })
+}
