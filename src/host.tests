@@ -3,7 +3,7 @@ import ./job { Delays, Outcome }
 import ./meter { Breach }
 import ./model { World }
 import ./script { parse }
-import ./worlds { random_crowd, random_world, script_text }
+import ./worlds { random_crowd, random_suite_world, random_world, script_text, with_suites }
 
 // Runs a script whose lines are separated by semicolons.
 fn score_lines(lines: Str) -> List<Scorecard> {
@@ -133,7 +133,7 @@ fn run_world(world: World) -> List<Outcome> { run_lines(script_text(world)) }
 
 fn expect_same(outcome: Outcome, plain: model.Run) {
   Outcome { meter, history, delays, .. } = outcome
-  expect meter.breach.map(breach => ("{breach.resource.name}", breach.reached)) == plain.crossed
+  expect meter.breach.map(breach => (breach.limit_name(), breach.reached)) == plain.crossed
   expect meter.used.cpu == plain.cpu() and meter.used.elapsed == plain.elapsed
   expect meter.used.memory == plain.peak_memory and meter.used.processes == plain.peak_processes
   expect meter.used.output == plain.output()
@@ -146,21 +146,23 @@ fn expect_same(outcome: Outcome, plain: model.Run) {
   expect outcome.left == Census { processes: 0, pages: 0, timers: 0 }
 }
 
-fn compare_with_model(seed: Int) -> List<Outcome> {
-  world = random_world(seed)
+fn compare_with_model(world: World) -> List<Outcome> {
   outcomes = run_world(world)
-  for id, plain in model.simulate(world) { expect_same(outcomes[id], plain) }
+  runs = model.simulate(world).filter(plain => not plain.is_skipped())
+  expect outcomes.size == runs.size
+  for id, plain in runs { expect_same(outcomes[id], plain) }
   outcomes
 }
 
 test "every measurement matches a model that ticks each microsecond" (seed: u32) {
-  _ = compare_with_model(seed)
+  _ = compare_with_model(random_world(seed))
+  _ = compare_with_model(random_suite_world(seed))
 }
 
 test "the model is matched on hundreds of cases of each verdict" {
   var counts = Map<Text, Int>()
   for seed in 0..3000 {
-    for outcome in compare_with_model(seed) {
+    for outcome in compare_with_model(random_world(seed)) {
       counts.increment(outcome.meter.breach?.resource.name else "finished")
     }
   }
@@ -168,20 +170,42 @@ test "the model is matched on hundreds of cases of each verdict" {
   expect counts.size == 6 and counts.all((_, count) => count >= 200)
 }
 
+test "and on hundreds of each verdict of a test" {
+  var counts = Map<Text, Int>()
+  for seed in 0..2000 {
+    for outcome in compare_with_model(random_suite_world(seed)) {
+      counts.increment(verdict(outcome))
+    }
+  }
+
+  expect counts.size == 8 and counts.all((_, count) => count >= 200)
+}
+
 // Reruns each submission on an idle machine that's just large enough, and returns the crowd's
 // outcomes.
 fn compare_with_lone_runs(world: World) -> List<Outcome> {
-  outcomes = run_world(world)
-  for id, crowded in outcomes {
+  cards = score_lines(script_text(world))
+  for id, card in cards {
     entry = world.entries[id]
-    idle = World { ..world, cores: entry.cores, memory: max(entry.memory, 1), entries: [entry] }
-    alone = run_world(idle)[0]
-    expect crowded.meter == alone.meter and crowded.history == alone.history
-    expect crowded.frozen == alone.frozen and crowded.delays.cleanup == alone.delays.cleanup
-    expect alone.delays.core_wait == 0 and alone.delays.memory_wait == 0
+    var idle = World { ..world, cores: entry.cores, memory: max(entry.memory, 1), entries: [entry] }
+    if entry.suite is some(suite) {
+      for test in world.suites[suite].tests {
+        idle.cores = max(idle.cores, test.cores else 0)
+        idle.memory = max(idle.memory, test.memory else 0)
+      }
+    }
+
+    lone_outcomes = run_world(idle)
+    expect lone_outcomes.size == card.outcomes.size
+    for test, crowded in card.outcomes {
+      alone = lone_outcomes[test]
+      expect crowded.meter == alone.meter and crowded.history == alone.history
+      expect crowded.frozen == alone.frozen and crowded.delays.cleanup == alone.delays.cleanup
+      expect alone.delays.core_wait == 0 and alone.delays.memory_wait == 0
+    }
   }
 
-  outcomes
+  cards.flat_map(card => card.outcomes)
 }
 
 test "other submissions never change a verdict or a charge" {
@@ -199,6 +223,32 @@ test "nor does a crowd of hundreds that keeps a submission waiting for seconds" 
   }
 
   expect long_waits.size == 6 and long_waits.all((_, count) => count >= 20)
+}
+
+test "nor do they change a test's, or which tests are skipped" {
+  for seed in 0..1000 { _ = compare_with_lone_runs(random_suite_world(seed)) }
+  for seed in 0..30 {
+    _ = compare_with_lone_runs(with_suites(random_crowd(seed), seed, 50_000))
+  }
+}
+
+test "a test goes the same way without the earlier ones, given what they left of the totals" {
+  for seed in 0..1000 {
+    world = random_suite_world(seed)
+    for id, card in score_lines(script_text(world)) {
+      entry = world.entries[id]
+      var suite = copy world.suites[entry.suite else continue]
+      for position, outcome in card.outcomes {
+        only = model.Suite { ..suite, tests: [suite.tests[position]] }
+        [first] = run_world(World { ..world, entries: [entry], suites: [only, only] })
+          else panic("expected one test")
+        expect verdict(first) == verdict(outcome) and first.meter.used == outcome.meter.used
+        expect first.history == outcome.history and first.frozen == outcome.frozen
+        suite.total_cpu = suite.total_cpu.map(total => total - outcome.meter.used.cpu)
+        suite.total_elapsed = suite.total_elapsed.map(total => total - outcome.meter.used.elapsed)
+      }
+    }
+  }
 }
 
 test "a newcomer whose program renumbers the script only moves the line that a verdict names" {

@@ -10,6 +10,7 @@ pub type Step =
   | spawn(Int)
   | wait
   | repeat(Int, List<Step>)
+  | repeat_n(List<Step>)
   | forever(List<Step>)
 
 pub data Entry {
@@ -21,7 +22,20 @@ pub data Entry {
   memory: Int,
   processes: Int,
   output: Int,
+  suite: Int? = none,
 }
+
+pub data Test {
+  n: Int? = none,
+  cores: Int? = none,
+  cpu: Int? = none,
+  elapsed: Int? = none,
+  memory: Int? = none,
+  processes: Int? = none,
+  output: Int? = none,
+}
+
+pub data Suite { total_cpu: Int? = none, total_elapsed: Int? = none, tests: List<Test> }
 
 pub data World {
   cores: Int,
@@ -29,6 +43,7 @@ pub data World {
   slice: Int,
   programs: List<List<Step>>,
   entries: List<Entry>,
+  suites: List<Suite> = [],
 }
 
 type State = ready | running(turn_used: Int) | asleep(until: Int) | waiting | exited
@@ -43,11 +58,15 @@ type Process {
   output: Int = 0,
 }
 
-type Phase = absent | active | queued | cleaning(until: Int) | gone
+type Phase = pending | skipped | absent | active | queued | cleaning(until: Int) | gone
 
+// One test, or a whole submission that has no suite.
 pub type Run {
-  entry: Entry,
-  phase: Phase = :absent,
+  pub readonly submission: Int,
+  pub readonly entry: Entry,  // With the test's own limits and arrival.
+  n: Int,
+  suite: Suite,
+  phase: Phase,
   held: Int = 0,
   turn_left: Int = 0,
   ready: List<Int> = [0],
@@ -68,6 +87,7 @@ pub fn Run.output(self) -> Int { @all.sum(process => process.output) }
 pub fn Run.memory(self) -> Int { @all.sum(process => process.memory) }
 pub fn Run.started(self) -> Int { @all.size }
 pub fn Run.alive(self) -> Int { @all.count(process => process.state is not :exited) }
+pub fn Run.is_skipped(self) -> Bool { @phase is :skipped }
 fn Run.running(self) -> Int { @all.count(process => process.state is :running(_)) }
 
 // A process that was refused a call is no longer waiting for anything.
@@ -80,11 +100,12 @@ pub fn Run.exited_cpu(self) -> Int {
 }
 
 // Unrolls loops until a plain step comes first.
-fn Process.unroll(edit self) {
+fn Process.unroll(edit self, n: Int) {
   while @steps.first() is some(step) {
     @steps = match step {
       :repeat(0, _) => @steps[1..]
       :repeat(times, body) => body + [Step.repeat(times - 1, body)] + @steps[1..]
+      :repeat_n(body) => [Step.repeat(n, body)] + @steps[1..]
       :forever(body) => body + @steps
       else => return
     }
@@ -141,7 +162,7 @@ fn Run.take_step(edit self, world: World, at: Int) {
       @all.push(Process { parent: at, steps: world.programs[program] })
     }
     :wait => if @has_children(at) { @all[at].state = :waiting }
-    :repeat(_, _) | :forever(_) => panic("loops have been unrolled")
+    :repeat(_, _) | :repeat_n(_) | :forever(_) => panic("loops have been unrolled")
   }
 
   if @crossed is not none { @refused = (at + 1, step) }
@@ -152,7 +173,7 @@ fn Run.take_step(edit self, world: World, at: Int) {
 // Does everything that takes no time, oldest process first.
 fn Run.settle(edit self, world: World) {
   while @crossed is none {
-    for edit process in @all { process.unroll() }
+    for edit process in @all { process.unroll(@n) }
     while @running() < @entry.cores and not @ready.is_empty() {
       next = @ready.remove(0)
       @all[next].state = :running(0)
@@ -167,7 +188,7 @@ fn Run.settle(edit self, world: World) {
   }
 }
 
-fn Run.tick(edit self) {
+fn Run.tick(edit self, cpu_sum: Int, elapsed_sum: Int) {
   (cpu_before, cores) = (@cpu(), @running())
   for edit process in @all {
     :running(used) = process.state else continue
@@ -180,8 +201,12 @@ fn Run.tick(edit self) {
   for part in 1..=100 {
     if cpu_before * 100 + part * cores > @entry.cpu * 100 {
       @crossed = ("cpu", @cpu())
+    } else if @suite.total_cpu is some(total) and cpu_sum * 100 + part * cores > total * 100 {
+      @crossed = ("total-cpu", cpu_sum + cores)
     } else if @elapsed * 100 + part > @entry.elapsed * 100 {
       @crossed = ("elapsed", @elapsed + 1)
+    } else if @suite.total_elapsed is some(total) and elapsed_sum * 100 + part > total * 100 {
+      @crossed = ("total-elapsed", elapsed_sum + 1)
     }
 
     if @crossed is not none { break }
@@ -199,14 +224,41 @@ fn Host.enqueue(edit self, id: Int) {
   @queue.push(id)
 }
 
+// The cpu and elapsed time of all the tests of this run's submission.
+fn Host.sums(self, id: Int) -> (Int, Int) {
+  submission = @runs[id].submission
+  (
+    @runs.sum(run => if run.submission == submission { run.cpu() } else { 0 }),
+    @runs.sum(run => if run.submission == submission { run.elapsed } else { 0 }),
+  )
+}
+
+fn Host.end(edit self, id: Int) {
+  @runs[id].phase = :gone
+  (cpu, elapsed) = @sums(id)
+  Suite { total_cpu, total_elapsed, .. } = @runs[id].suite
+  is_over = cpu > (total_cpu else cpu) or elapsed > (total_elapsed else elapsed)
+  for later in id + 1..@runs.size {
+    if @runs[later].submission != @runs[id].submission { return }
+    @runs[later].phase = if is_over { :skipped } else { :absent }
+    @runs[later].entry.arrival = @now
+    if not is_over { return }
+  }
+}
+
 fn Host.admit(edit self) {
   while @runs.find_min_by(run => (run.phase is not :absent, run.entry.arrival)) is some(id) {
-    reserved = @runs.sum(run => if run.phase is :absent | :gone { 0 } else { run.entry.memory })
+    reserved = @runs.sum(run => if run.phase is :active | :queued | :cleaning(_) {
+      run.entry.memory
+    } else {
+      0
+    })
+
     entry = @runs[id].entry
     if @runs[id].phase is not :absent or entry.arrival > @now { return }
     if reserved + entry.memory > @world.memory { return }
     @runs[id].settle(@world)
-    if @runs[id].alive() == 0 { @runs[id].phase = :gone } else { @enqueue(id) }
+    if @runs[id].alive() == 0 { @end(id) } else { @enqueue(id) }
   }
 }
 
@@ -221,14 +273,15 @@ fn Host.grant(edit self) {
 fn Host.tick_active(edit self, id: Int) {
   @runs[id].held = 0
   free_cores = @free_cores()
+  (cpu_sum, elapsed_sum) = @sums(id)
   edit run = @runs[id]
-  run.tick()
+  run.tick(cpu_sum, elapsed_sum)
   run.settle(@world)
   run.turn_left -= 1
   if run.crossed is not none {
     run.phase = :cleaning(@now + 10 * run.alive())
   } else if run.alive() == 0 {
-    run.phase = :gone
+    @end(id)
   } else if run.running() == 0 {
     run.turn_left = 0
   } else if run.turn_left > 0 and run.running() <= free_cores {
@@ -238,13 +291,34 @@ fn Host.tick_active(edit self, id: Int) {
   }
 }
 
-pub fn simulate(world: World) -> List<Run> {
-  runs = world.entries.map(entry => {
-    Run { entry, all: [Process { parent: none, steps: world.programs[entry.program] }] }
+fn World.runs_of(self, submission: Int) -> List<Run> {
+  submitted = @entries[submission]
+  suite = if submitted.suite is some(id) { @suites[id] } else { Suite { tests: [Test {}] } }
+  List.filled_by(suite.tests.size, position => {
+    test = suite.tests[position]
+    entry = Entry {
+      ..submitted,
+      cores: test.cores else submitted.cores,
+      cpu: test.cpu else submitted.cpu,
+      elapsed: test.elapsed else submitted.elapsed,
+      memory: test.memory else submitted.memory,
+      processes: test.processes else submitted.processes,
+      output: test.output else submitted.output,
+    }
+
+    phase: Phase = if position == 0 { :absent } else { :pending }
+    first = Process { parent: none, steps: @programs[entry.program] }
+    Run { submission, entry, n: test.n else 1, suite, phase, all: [first] }
   })
+}
+
+// Returns every test of every submission, in the script's order.
+pub fn simulate(world: World) -> List<Run> {
+  var runs = List<Run>()
+  for submission in 0..world.entries.size { runs.append(world.runs_of(submission)) }
 
   var host = Host { world, runs }
-  while host.runs.any(run => run.phase is not :gone) {
+  while host.runs.any(run => run.phase is not :gone | :skipped) {
     host.admit()
     host.grant()
     host.now += 1
@@ -256,9 +330,9 @@ pub fn simulate(world: World) -> List<Run> {
         :active => host.tick_active(id)
         :cleaning(until) => {
           run.cleanup += 1
-          if until == host.now { run.phase = :gone }
+          if until == host.now { host.end(id) }
         }
-        :gone => {}
+        :pending | :skipped | :gone => {}
       }
     }
   }

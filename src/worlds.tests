@@ -1,6 +1,6 @@
 // Random scripts.
 import random { Rng }
-import ./model { Entry, Step, World }
+import ./model { Entry, Step, Suite, Test, World }
 
 const program_count = 3
 
@@ -46,6 +46,48 @@ pub fn random_crowd(seed: Int) -> World {
   World { cores, memory: 4096 * (100 + rng.below(2000)), slice, programs, entries }
 }
 
+// A small world in which most submissions take a suite.
+pub fn random_suite_world(seed: Int) -> World { with_suites(random_world(seed), seed, 1) }
+
+// Adds suites whose times are `scale` times a small world's, and turns each `repeat 2` into
+// `repeat n`.
+pub fn with_suites(take world: World, seed: Int, scale: Int) -> World {
+  var rng = random.new(-1 - seed)
+  world.programs = world.programs.map(steps => with_repeat_n(steps))
+  world.suites = List.filled_by(2, _ => Suite {
+    total_cpu: sometimes(edit rng, 0, 90 * scale),
+    total_elapsed: sometimes(edit rng, 0, 120 * scale),
+    tests: List.filled_by(1 + rng.below(4), _ => Test {
+      n: sometimes(edit rng, 1, 4),
+      cores: sometimes(edit rng, 1, world.cores),
+      cpu: sometimes(edit rng, 0, 40 * scale),
+      elapsed: sometimes(edit rng, 0, 50 * scale),
+      memory: sometimes(edit rng, 0, 12).map(pages => 4096 * pages),
+      processes: sometimes(edit rng, 1, 9),
+      output: sometimes(edit rng, 0, 24),
+    }),
+  })
+
+  for edit entry in world.entries {
+    if rng.below(4) > 0 { entry.suite = rng.below(2) }
+  }
+
+  world
+}
+
+fn sometimes(edit rng: Rng, low: Int, high: Int) -> Int? {
+  if rng.below(2) == 0 { none } else { low + rng.below(high - low + 1) }
+}
+
+fn with_repeat_n(steps: [Step]) -> List<Step> {
+  steps.map(step => match step {
+    :repeat(2, body) => :repeat_n(with_repeat_n(body))
+    :repeat(times, body) => :repeat(times, with_repeat_n(body))
+    :forever(body) => :forever(with_repeat_n(body))
+    else => step
+  })
+}
+
 // Makes times up to 100,000 times as long. An endless loop, or chain of spawns, computes as it
 // goes, or it would make millions of calls before it reached a limit.
 fn stretched(edit rng: Rng, steps: [Step]) -> List<Step> {
@@ -83,10 +125,30 @@ pub fn script_text(world: World) -> Text {
   for id, entry in world.entries {
     text.add("submit s{id} p{entry.program} at={entry.arrival}us cores={entry.cores} ")
     text.add("cpu={entry.cpu}us elapsed={entry.elapsed}us memory={entry.memory}B ")
+    if entry.suite is some(suite) { text.add("suite=u{suite} ") }
     text.add("processes={entry.processes} output={entry.output}B\n")
   }
 
+  for id, suite in world.suites { text.add("suite u{id}{suite_text(suite)}") }
+
   text
+}
+
+fn suite_text(suite: Suite) -> Text {
+  var text = setting("total-cpu", suite.total_cpu, "us")
+  text.add(setting("total-elapsed", suite.total_elapsed, "us"))
+  for id, test in suite.tests {
+    text.add("\ntest t{id}" + setting("n", test.n) + setting("cores", test.cores))
+    text.add(setting("cpu", test.cpu, "us") + setting("elapsed", test.elapsed, "us"))
+    text.add(setting("memory", test.memory, "B") + setting("output", test.output, "B"))
+    text.add(setting("processes", test.processes))
+  }
+
+  text + "\nend\n"
+}
+
+fn setting(key: Str, value: Int?, unit: Str = "") -> Text {
+  value.map(amount => " {key}={amount}{unit}") else ""
 }
 
 fn block_text(steps: [Step]) -> Text { steps.map(step => "{step_text(step)}\n").join("") + "end" }
@@ -101,6 +163,7 @@ pub fn step_text(step: Step) -> Text {
     :spawn(program) => "spawn p{program}"
     :wait => "wait"
     :repeat(times, body) => "repeat {times}\n{block_text(body)}"
+    :repeat_n(body) => "repeat n\n{block_text(body)}"
     :forever(body) => "forever\n{block_text(body)}"
   }
 }
