@@ -65,7 +65,7 @@ pub type Run {
   pub readonly submission: Int,
   pub readonly entry: Entry,  // With the test's own limits and arrival.
   n: Int,
-  suite: Suite,
+  pub readonly suite: Suite,
   phase: Phase,
   held: Int = 0,
   turn_left: Int = 0,

@@ -2,7 +2,7 @@ import ./host
 import ./model { Entry, Run }
 import ./script { parse }
 import ./units { Unit }
-import ./worlds { random_world, script_text, step_text }
+import ./worlds { random_suite_world, random_world, script_text, step_text }
 
 // Returns the lines of the last submission's report. The script's lines are separated by
 // semicolons.
@@ -61,6 +61,8 @@ fn model_verdict(entry: Entry, run: Run, refused_line: Int) -> Text {
   (limit, reached) = match resource {
     "cpu" => (time(entry.cpu), time(total))
     "elapsed" => (time(entry.elapsed), time(total))
+    "total-cpu" => (time(run.suite.total_cpu else panic("it was crossed")), time(total))
+    "total-elapsed" => (time(run.suite.total_elapsed else panic("it was crossed")), time(total))
     "memory" => (size(entry.memory), size(total))
     "output" => (size(entry.output), size(total))
     else => ("{entry.processes}", "{total}")
@@ -73,11 +75,12 @@ fn model_verdict(entry: Entry, run: Run, refused_line: Int) -> Text {
 }
 
 // Words a report from the model's measurements alone.
-fn model_report(entry: Entry, run: Run, refused_line: Int) -> Text {
+fn model_report(name: Str, run: Run, refused_line: Int) -> Text {
+  entry = run.entry
   exited = run.started() - run.alive()
   wall = run.elapsed + run.memory_wait + run.core_wait + run.cleanup
   var text = """
-    ana: {model_verdict(entry, run, refused_line)}
+    {name}: {model_verdict(entry, run, refused_line)}
       cpu        {time(run.cpu())} of {time(entry.cpu)}
       elapsed    {time(run.elapsed)} of {time(entry.elapsed)}
       memory     {size(run.peak_memory)} of {size(entry.memory)} at the peak
@@ -108,7 +111,59 @@ test "every word of a report matches the model's" {
       // The model has no line numbers, so look in the script for the step that it refused.
       line = outcomes[id].history.refused_call?.line else 0
       if run.refused is some((_, step)) { expect text.lines()[line - 1] == step_text(step) }
-      expect explain("ana", outcomes[id]) == model_report(world.entries[id], run, line)
+      expect explain("ana", outcomes[id]) == model_report("ana", run, line)
+    }
+  }
+}
+
+fn model_summary(name: Str, suite: model.Suite, runs: [Run]) -> Text {
+  finished = runs.count(run => run.crossed is none and not run.is_skipped())
+  stopped = runs.count(run => run.crossed is not none)
+  skipped = runs.count(run => run.is_skipped())
+  var text = "{name}: {finished} finished, {stopped} stopped, {skipped} skipped"
+  if runs.find_where(run => run.crossed is not none) is some(first) {
+    (limit, _) = runs[first].crossed else panic("it was stopped")
+    text.add("; first stopped in t{first} by the {limit} limit")
+  }
+
+  elapsed = runs.sum(run => run.elapsed)
+  text.add("\n  cpu        {time(runs.sum(run => run.cpu()))}")
+  if suite.total_cpu is some(total) { text.add(" of {time(total)}") }
+  text.add("\n  elapsed    {time(elapsed)}")
+  if suite.total_elapsed is some(total) { text.add(" of {time(total)}") }
+
+  memory_wait = runs.sum(run => run.memory_wait)
+  core_wait = runs.sum(run => run.core_wait)
+  cleanup = runs.sum(run => run.cleanup)
+  wall = elapsed + memory_wait + core_wait + cleanup
+  text.add("\n  wall       {time(wall)} = {time(elapsed)} elapsed")
+  if memory_wait > 0 { text.add(" + {time(memory_wait)} waiting for memory") }
+  if core_wait > 0 { text.add(" + {time(core_wait)} waiting for a core") }
+  if cleanup > 0 { text.add(" + {time(cleanup)} cleanup") }
+  text + "\n"
+}
+
+test "so does every word of a suite's" {
+  for seed in 0..1000 {
+    world = random_suite_world(seed)
+    text = script_text(world)
+    script = parse(text)
+    all_runs = model.simulate(world)
+    for id, card in host.run(script, (_, _, _) => {}) {
+      suite = world.entries[id].suite else continue
+      runs = all_runs.filter(run => run.submission == id)
+      var expected = model_summary("s{id}", world.suites[suite], runs)
+      for test, run in runs {
+        name = "s{id}/t{test}"
+        line = card.outcomes.get(test)?.history.refused_call?.line else 0
+        if run.refused is some((_, step)) { expect text.lines()[line - 1] == step_text(step) }
+        block = if run.is_skipped() { "{name}: skipped\n" } else { model_report(name, run, line) }
+        expected.add("\n{block}")
+      }
+
+      var printed = ""
+      write(script, id, card, piece => printed.add(piece.utf8_lossy()))
+      expect printed == expected
     }
   }
 }
