@@ -135,10 +135,6 @@ fn Host.new(script: read Script) -> Host {
 
 fn Host.job(self, id: JobId) -> edit Job { @jobs[id] else panic("the job is under way") }
 
-fn Host.current_test(self, id: JobId) -> TestId {
-  TestId { submission: id, test: @cards[id].outcomes.size }
-}
-
 fn Host.next_moment(self) -> Size? {
   next_timer = @timers.peek()?.due
   arrival = @not_started.peek()?.time else return next_timer
@@ -180,17 +176,14 @@ fn Host.admit(edit self, observe: fn(Size, TestId, Event)) {
     prove every queued in @run_queue.items() { queued != id }
     @free_memory -= memory
     terms = @cards[id].next_terms(@script, id) else panic("a skipped test doesn't arrive")
-    @jobs[id] = Box.of(Job(@script, id, terms, @now - time))
-    test = @current_test(id)
-    observe(@now, test, :started)
+    test = @cards[id].outcomes.size
+    @jobs[id] = Box.of(Job(@script, TestId { submission: id, test }, terms, @now - time))
+    observe(@now, @job(id).test, :started)
+    takes_no_time = @job(id).owed.span == 0
+    @schedule(id, observe)
 
-    // If a test takes no time, the next one arrives now too, and goes before later submissions.
-    is_last = test.test == @script.suite_of(id).tests.size - 1
-    if @job(id).owed.span == 0 and not is_last {
-      @fire(id, observe)
-    } else {
-      @schedule(id, observe)
-    }
+    // Let such a test end first, since the next one arrives now too, ahead of later submissions.
+    if takes_no_time and test + 1 < @script.suite_of(id).tests.size { return }
   }
 }
 
@@ -202,7 +195,7 @@ fn Host.grant_cores(edit self, observe: fn(Size, TestId, Event)) {
     prove @places(id) == 0 and @accounted_until(id) == @job(id).queued_at
     prove every queued in @run_queue.items() { queued != id }
     @job(id).start_turn(now, slice)
-    observe(now, @current_test(id), :granted(@job(id).owed.cores))
+    observe(now, @job(id).test, :granted(@job(id).owed.cores))
     @serve(id)
   }
 }
@@ -216,7 +209,7 @@ fn Host.schedule(edit self, id: JobId, observe: fn(Size, TestId, Event)) {
 
   @job(id).start_waiting(@now)
   @run_queue.push_back(id)
-  observe(@now, @current_test(id), :queued(cores))
+  observe(@now, @job(id).test, :queued(cores))
 }
 
 fn Host.serve(edit self, id: JobId) {
@@ -229,7 +222,7 @@ fn Host.serve(edit self, id: JobId) {
 fn Host.fire(edit self, id: JobId, observe: fn(Size, TestId, Event)) {
   proved require @is_in_hand(id)
 
-  (now, script, test) = (@now, @script, @current_test(id))
+  (now, script, test) = (@now, @script, @job(id).test)
   @free_cores += @job(id).owed.cores
   @job(id).advance(script.code, event => observe(now, test, event))
   if @job(id).is_gone() {

@@ -4,7 +4,7 @@ import ./code { Code }
 import ./family { Call, Census, Demand, Family, History, Terms }
 import ./meter { Breach, Meter }
 import ./process { Pid }
-import ./script { Script }
+import ./script { Script, TestId }
 
 const reap_microseconds = 10
 
@@ -37,6 +37,7 @@ pub type Event =
   | gone
 
 pub type Job {
+  pub readonly test: TestId,
   family: Family,
   // What the family will still need for its next step, when its timer fires.
   pub readonly owed: Demand,
@@ -94,13 +95,15 @@ pub proof fn fair_outcomes_agree(setup: Setup?, a: Outcome, b: Outcome) {
   claim a.agrees_with(b)
 }
 
-pub fn Job.new(script: Script, id: JobId, terms: Terms, memory_wait: Size) -> Job {
-  claim identical(result.setup, setup_of(script, id, terms))
+pub fn Job.new(script: Script, test: TestId, terms: Terms, memory_wait: Size) -> Job {
+  claim identical(result.setup, setup_of(script, test.submission, terms))
   claim result.age() == memory_wait and result.delays == Delays { memory_wait }
 
+  id = test.submission
   family = Family(script.code, script.submissions[id].program, terms, script.machine.slice)
   delays = Delays { memory_wait }
-  Job { owed: family.demand(), family, delays, setup: proof_only(setup_of(script, id, terms)) }
+  spec setup = setup_of(script, id, terms)
+  Job { test, owed: family.demand(), family, delays, setup: proof_only(setup) }
 }
 
 pub fn Job.is_gone(self) -> Bool { @family.is_gone() }
