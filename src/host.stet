@@ -118,6 +118,8 @@ pub proof fn load_changes_nothing(
   require crowded.is_final(plan_of(busy, busy_id)), lone.is_final(plan_of(quiet, quiet_id))
   claim crowded.outcomes.size == lone.outcomes.size
   claim every at, outcome in crowded.outcomes { outcome.agrees_with(lone.outcomes[at]) }
+
+  scorecard.final_cards_agree(plan_of(busy, busy_id), crowded, lone)
 }
 
 fn Host.new(script: read Script) -> Host {

@@ -12,8 +12,7 @@ pub type Scorecard {
   pub readonly wall: Size = 0,
   pub readonly delays: Delays = Delays {},
 }
-  claim @cpu == @outcomes.sum(outcome => outcome.meter.used.cpu)
-  claim @elapsed == @outcomes.sum(outcome => outcome.meter.used.elapsed)
+  claim @cpu == cpu_of(@outcomes) and @elapsed == elapsed_of(@outcomes)
   claim @wall == @outcomes.sum(outcome => outcome.wall)
   claim @delays.memory_wait == @outcomes.sum(outcome => outcome.delays.memory_wait)
   claim @delays.core_wait == @outcomes.sum(outcome => outcome.delays.core_wait)
@@ -53,10 +52,14 @@ fn budget(limit: Size, spent: i128) -> Budget? {
   if spent > limit { none } else { Budget { limit, spent: Size(spent) } }
 }
 
+spec fn cpu_of(outcomes: [Outcome]) -> Int { outcomes.sum(outcome => outcome.meter.used.cpu) }
+
+spec fn elapsed_of(outcomes: [Outcome]) -> Int {
+  outcomes.sum(outcome => outcome.meter.used.elapsed)
+}
+
 spec fn setup_after(plan: Plan?, earlier: [Outcome]) -> Setup? {
-  cpu = earlier.sum(outcome => outcome.meter.used.cpu)
-  elapsed = earlier.sum(outcome => outcome.meter.used.elapsed)
-  (try plan).setup(earlier.size, cpu, elapsed)
+  (try plan).setup(earlier.size, cpu_of(earlier), elapsed_of(earlier))
 }
 
 pub spec fn Scorecard.next_setup(self, plan: Plan?) -> Setup? { setup_after(plan, @outcomes) }
@@ -68,4 +71,28 @@ pub spec fn Scorecard.is_fair(self, plan: Plan?) -> Bool {
 
 pub spec fn Scorecard.is_final(self, plan: Plan?) -> Bool {
   @is_fair(plan) and @next_setup(plan) is none
+}
+
+// A plan has only one final scorecard, apart from its waits.
+pub proof fn final_cards_agree(plan: Plan?, a: Scorecard, b: Scorecard) {
+  require a.is_final(plan), b.is_final(plan)
+  claim a.outcomes.size == b.outcomes.size
+  claim every at, outcome in a.outcomes { outcome.agrees_with(b.outcomes[at]) }
+
+  first_tests_agree(plan, a, b, min(a.outcomes.size, b.outcomes.size))
+}
+
+// Tests that agree leave the same sums, so the next two have the same setup, and agree too.
+proof fn first_tests_agree(plan: Plan?, a: Scorecard, b: Scorecard, count: Int) {
+  require a.is_fair(plan), b.is_fair(plan), 0 <= count <= min(a.outcomes.size, b.outcomes.size)
+  claim every at in 0..count { a.outcomes[at].agrees_with(b.outcomes[at]) }
+  claim cpu_of(a.outcomes[..count]) == cpu_of(b.outcomes[..count])
+  claim elapsed_of(a.outcomes[..count]) == elapsed_of(b.outcomes[..count])
+
+  if count > 0 {
+    last = count - 1
+    first_tests_agree(plan, a, b, last)
+    setup = setup_after(plan, a.outcomes[..last])
+    job.fair_outcomes_agree(setup, a.outcomes[last], b.outcomes[last])
+  }
 }
