@@ -17,6 +17,10 @@ pub spec fn setup_of(script: Script, id: Int, terms: Terms) -> Setup? {
   Setup { code: script.code, program: submission.program, terms, slice: script.machine.slice }
 }
 
+pub spec fn Setup.is_enforced_by(self, meter: Meter) -> Bool {
+  meter.limits == @terms.allowance.limits and meter.budgets == @terms.budgets
+}
+
 // All that the verdicts of a submission's tests may depend on.
 pub data Plan {
   code: Code,
@@ -57,7 +61,7 @@ pub spec fn Plan.setup(self, position: Int, cpu: Int, elapsed: Int) -> Setup? {
   Setup { code: @code, program: @program, terms, slice: @slice }
 }
 
-spec fn is_over(total: Amount?, sum: Int) -> Bool { total is some(limit) and sum > limit }
+pub spec fn is_over(total: Amount?, sum: Int) -> Bool { total is some(limit) and sum > limit }
 
 spec fn budget_of(total: Amount?, spent: Int) -> Budget? {
   limit = try total

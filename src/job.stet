@@ -59,6 +59,7 @@ pub type Job {
     } else {
       setup.after(@steps.count) is some(alone) and identical(alone, @family) and @frozen is none
     }
+  claim @setup is some(setup) and setup.is_enforced_by(@family.meter)
   claim every method { identical(@setup, old @setup) }
 
   // It's given the very cores and time that its next step will charge for.
@@ -79,6 +80,7 @@ fn known_demand(family: Family) -> Demand? { next_demand(family) }
 pub spec fn Outcome.is_fair(self, setup: Setup?) -> Bool {
   opaque
   setup is some(known)
+    and known.is_enforced_by(@meter)
     and @left == Census { processes: 0, pages: 0, timers: 0 }
     and any steps: Steps {
       steps.count >= 0 and known.stops_at(steps.count, @meter, @history, @frozen)
@@ -93,6 +95,11 @@ pub spec fn Outcome.agrees_with(self, other: Outcome) -> Bool {
 pub proof fn fair_outcomes_agree(setup: Setup?, a: Outcome, b: Outcome) {
   require a.is_fair(setup), b.is_fair(setup)
   claim a.agrees_with(b)
+}
+
+pub proof fn fair_outcome_had_its_limits(setup: Setup?, outcome: Outcome) {
+  require outcome.is_fair(setup)
+  claim setup is some(known) and known.is_enforced_by(outcome.meter)
 }
 
 pub fn Job.new(script: Script, test: TestId, terms: Terms, memory_wait: Size) -> Job {

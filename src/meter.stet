@@ -68,6 +68,7 @@ pub type Meter {
   claim @used.processes <= @limits.processes
   claim @used.output <= @limits.output
   claim if @breach is some(breach) { @limit_of(breach) is some(limit) and breach.reached > limit }
+  claim if @breach is some(breach) and breach.is_of_suite { @has_reached(breach) }
 
 fn tighter(limit: Size, budget: Budget?) -> Size {
   if budget is some(suite) { min(limit, suite.limit - suite.spent) } else { limit }

@@ -1,5 +1,5 @@
 // The tests that a submission has taken so far, what they add up to, and which comes next.
-import ./alone { Plan, Setup, plan_of, setup_of }
+import ./alone { Plan, Setup, is_over, plan_of, setup_of }
 import ./family { Terms }
 import ./job { Delays, JobId, Outcome }
 import ./meter { Budget, Budgets }
@@ -95,4 +95,35 @@ proof fn first_tests_agree(plan: Plan?, a: Scorecard, b: Scorecard, count: Int) 
     setup = setup_after(plan, a.outcomes[..last])
     job.fair_outcomes_agree(setup, a.outcomes[last], b.outcomes[last])
   }
+}
+
+spec fn is_overspent(plan: Plan, outcomes: [Outcome]) -> Bool {
+  is_over(plan.suite.total_cpu, cpu_of(outcomes))
+    or is_over(plan.suite.total_elapsed, elapsed_of(outcomes))
+}
+
+// Nobody loses a test that they still had the time for.
+pub proof fn skips_only_when_overspent(plan: Plan, card: Scorecard) {
+  require card.is_final(plan), card.outcomes.size < plan.suite.tests.size
+  claim is_overspent(plan, card.outcomes)
+}
+
+// Nobody starts or passes a test on time that they didn't have, and a verdict that names a total
+// gives the suite's own figure and the true sum.
+pub proof fn totals_are_enforced(plan: Plan, card: Scorecard, test: Size) {
+  require card.is_fair(plan), test < card.outcomes.size
+
+  spec meter = card.outcomes[test].meter
+  spec so_far = card.outcomes[..test + 1]
+  claim not is_overspent(plan, card.outcomes[..test])
+  claim if meter.breach is none { not is_overspent(plan, so_far) }
+  claim if meter.breach is some(breach) and breach.is_of_suite {
+    meter.limit_of(breach) is some(limit) and match breach.resource {
+      :cpu => plan.suite.total_cpu == limit and breach.reached == cpu_of(so_far)
+      :elapsed => plan.suite.total_elapsed == limit and breach.reached == elapsed_of(so_far)
+      :memory | :processes | :output => false
+    }
+  }
+
+  job.fair_outcome_had_its_limits(setup_after(plan, card.outcomes[..test]), card.outcomes[test])
 }
