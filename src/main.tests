@@ -35,7 +35,7 @@ test "a run that outlasts the clock gives no verdicts" with scenarios {
 }
 
 test "a damaged script is refused or runs to its end" (position: u16, new_byte: u8?) {
-  var input = copy interview
+  var input = copy each(interview, crowded_suite.bytes)
   index = Int(position) % input.size
   if new_byte is some(byte) { input[index] = byte } else { input.truncate(index) }
   script = parse(input.utf8_lossy()) catch _ { return }

@@ -74,6 +74,7 @@ expect_free_nesting() {
 }
 
 expect_free_nesting 'repeat 1' finished
+expect_free_nesting 'repeat n' finished
 for loop in 'repeat 2' 'repeat 1000' forever; do
   expect_free_nesting "$loop" 'stopped by the output limit'
 done

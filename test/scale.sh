@@ -66,15 +66,41 @@ timeout 120 "$PROGRAM" crowd > out
 [ "$(grep -c ': finished within its limits' out)" = 100000 ]
 
 # A million calls, from inside 300,000 nested loops.
-awk 'BEGIN {
-  print "submit fay nest\nprogram nest\nforever"
-  for (i = 0; i < 300000; i++) print "repeat 1"
-  print "free"
-  for (i = 0; i < 300000; i++) print "end"
-  print "end\nend"
-}' > nest
-timeout 120 "$PROGRAM" nest > out
-expect_line 'fay: stopped by the cpu limit of 1s: the total reached 1.000001s'
+for count in 1 n; do
+  awk -v count=$count 'BEGIN {
+    print "submit fay nest\nprogram nest\nforever"
+    for (i = 0; i < 300000; i++) print "repeat " count
+    print "free"
+    for (i = 0; i < 300000; i++) print "end"
+    print "end\nend"
+  }' > nest
+  timeout 120 "$PROGRAM" nest > out
+  expect_line 'fay: stopped by the cpu limit of 1s: the total reached 1.000001s'
+done
+
+# A suite of 200,000 tests that uses exactly its total, for one of as many submissions.
+{
+  printf 'program work\ncompute 1ms\nend\nsuite long total-cpu=200s\n'
+  seq -f 'test t%g' 200000
+  echo end
+  seq -f 'submit s%g work suite=long' 200000
+} > long
+timeout 120 "$PROGRAM" long --alone s7 > out
+expect_line 's7: 200000 finished, 0 stopped, 0 skipped'
+expect_line '  cpu        200s of 200s'
+
+# A suite whose processor time adds up to more than 2^63 microseconds.
+{
+  echo 'machine cores=256 slice=1100000000s'
+  printf 'program spin\ncompute 4000000s\nend\nprogram wide\nrepeat 250\nspawn spin\nend\nend\n'
+  echo 'submit gus wide suite=heavy cores=256 processes=256 cpu=1100000000s elapsed=5000000s'
+  echo 'suite heavy'
+  seq -f 'test t%g' 10000
+  echo end
+} > heavy
+timeout 120 "$PROGRAM" heavy > out
+expect_line 'gus: 10000 finished, 0 stopped, 0 skipped'
+expect_line '  cpu        10000000000002.5s'
 
 # The largest amounts that a script can give.
 timeout 120 "$PROGRAM" > out <<'END'
