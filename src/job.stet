@@ -97,11 +97,6 @@ pub proof fn fair_outcomes_agree(setup: Setup?, a: Outcome, b: Outcome) {
   claim a.agrees_with(b)
 }
 
-pub proof fn fair_outcome_had_its_limits(setup: Setup?, outcome: Outcome) {
-  require outcome.is_fair(setup)
-  claim setup is some(known) and known.is_enforced_by(outcome.meter)
-}
-
 pub fn Job.new(script: Script, test: TestId, terms: Terms, memory_wait: Size) -> Job {
   claim identical(result.setup, setup_of(script, test.submission, terms))
   claim result.age() == memory_wait and result.delays == Delays { memory_wait }

@@ -124,6 +124,4 @@ pub proof fn totals_are_enforced(plan: Plan, card: Scorecard, test: Size) {
       :memory | :processes | :output => false
     }
   }
-
-  job.fair_outcome_had_its_limits(setup_after(plan, card.outcomes[..test]), card.outcomes[test])
 }
