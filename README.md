@@ -67,31 +67,59 @@ run at once. Times are in `us`, `ms` or `s`, and sizes in `B`, `KiB`, `MiB` or `
 | `spawn PROGRAM` | Starts a child, with no memory. |
 | `wait` | Waits until this process's own children have exited. |
 | `repeat COUNT` or `forever` | Loops over the lines up to its `end`. |
+| `repeat n` | Loops the test's `n` times, which is 1 if it gives none or there's no suite. |
 
 The six kernel calls, from `sleep` to `wait`, each cost 1us of processor time. Loops and exits are free.
+
+## Suites
+
+A suite runs a submission on several tests, in order, each as a fresh family.
+
+    suite graphs total-cpu=10ms total-elapsed=1s    # Either total may be left out.
+      test small n=3
+      test large n=5
+      test huge n=50 cpu=2s                         # Overrides the submission's limit.
+    end
+
+    submit cai solve suite=graphs
+
+The totals limit the sums of the tests' time, and stop the running test as its own limits do. The
+rest still run after a stopped test, unless a sum is over its total. Each test arrives when the one
+before is gone, and waits for memory and cores as a submission does. The report begins with a summary:
+
+    cai: 1 finished, 1 stopped, 1 skipped; first stopped in large by the total-cpu limit
+      cpu        10.002ms of 10ms
+      elapsed    5.003ms of 1s
+      wall       5.033ms = 5.003ms elapsed + 30us cleanup
+
+Each test then has its own report, under a name such as `cai/large`, or the line `cai/huge: skipped`.
+`--trace` uses those names too, and `--alone cai` runs the whole suite.
 
 ## How it stays fair
 
 Each family has its own clock (src/family.stet). It asks the host (src/host.stet) for some cores for
 some time, and takes its next step once it has had them. It's told nothing else, so load can only
 put that step off. Each limit check (src/meter.stet) compares a running total with a limit. Crossing
-one freezes the family at once, and the host then removes its processes one at a time.
+one freezes the family at once, and the host then removes its processes one at a time. A
+submission's scorecard (src/scorecard.stet) adds up its tests, and tells the next one only the two sums.
 
 Limit checks take constant time, and finding the next timer takes logarithmic time. A kernel call
 takes about 30 ns to simulate. A fork bomb of a million processes takes 0.4 s and 150 MB, and
 100,000 submissions that each compute for a second take 2 s. A run takes longer with more calls and
-more slices, but not with deeper loops.
+more slices, but not with deeper loops. A million short tests take 3 s and up to 400 MB.
 
 ## What's proved
 
 These hold for every script, once it has been read. They're about runs that finish: that a run
-never panics or hangs is only tested.
+never panics or hangs is only tested. What's said of a submission holds for each test of a suite, and
+"a time limit" includes the suite's totals.
 
 **Load** (src/host.stet, src/job.stet and src/alone.stet)
-- Other submissions never change a verdict or a charge. Given the same programs, limits and slice, a
-  submission gets the same verdict, usage and `family` and `frozen` figures, whatever else is
-  submitted, whenever it arrives, and whatever cores and memory the machine has. `--alone` keeps all
-  three the same. An edit that renumbers the script's lines or programs is outside the proof.
+- Other submissions never change a verdict or a charge. Given the same programs, limits, suite and
+  slice, a submission gets the same verdict, usage and `family` and `frozen` figures, and skips the
+  same tests, whatever else is submitted, whenever it arrives, and whatever cores and memory the
+  machine has. `--alone` keeps all four the same. An edit that renumbers the script's lines or
+  programs is outside the proof.
 - Waiting for a core or for memory never counts as elapsed time, which is that of a run that never
   waited. Wall time is exactly the elapsed time plus those waits and the cleanup.
 
@@ -105,10 +133,16 @@ never panics or hangs is only tested.
 - A process's memory only changes by its own `allocate`, `free` or exit, until cleanup.
 - A call is refused exactly when it would take one of those totals over its limit. It then changes
   none of them, and the verdict has that call, that limit and that total.
-- A time limit is reported exactly when a charge takes the total past it. If both are passed in one
-  microsecond, the one that ran out first is named. No call is made after that.
+- A time limit is reported exactly when a charge takes the total past it. If several are passed in
+  one microsecond, the one that ran out first is named. No call is made after that.
 - A family passes its elapsed limit by at most 1us, and its cpu limit by at most 1us for each core
-  that it's allowed.
+  that it's allowed. The same goes for a suite's totals.
+
+**Suites** (src/scorecard.stet and src/host.stet)
+- A test's verdict and charges depend on the earlier tests only through the sums that have a total.
+- No test starts once a sum is over its total, and none is called finished if it took a sum over.
+- A verdict that names a total has the suite's figure for it, and the sum of the tests so far.
+- A test arrives at the moment that the one before is gone, and never starts while any of it is left.
 
 **Cleanup**
 - A family's verdict and charges stay as they were when it was frozen.
@@ -118,21 +152,28 @@ never panics or hangs is only tested.
 **Reports** (src/report.stet)
 - A submission is only called stopped if it went over the limit that's named. The host is blamed
   exactly when it finished, and its waits took the wall time over its elapsed limit.
-- The parts of the `wall` line add up. These two proofs stop before the figures are put into words.
+- A summary's times are exactly the sums of its tests', and it counts each test once, by its verdict.
+- The parts of the `wall` line add up. These three proofs stop before the figures are put into words.
 
 ## What's only tested or checked
 
 - That a process follows its program, how long each run and sleep lasts, the order of events, and
   who gets a core or memory next, are compared with a plain model that ticks every microsecond, on
-  3,000 random scripts.
-- Every word of a report is compared with one made from that model, on 1,000 scripts. The two share
-  the spelling of amounts, which is tested by reading it back.
+  3,000 random scripts and 2,000 more with suites. Those also test `repeat n`, and that a test's
+  limits override its submission's.
+- Every word of a report is compared with one made from that model, on 1,000 scripts and 1,000 with
+  suites, including which test a summary says was stopped first. The two share the spelling of
+  amounts, which is tested by reading it back.
 - Each submission of 1,000 small scripts, and of 200 crowds of up to 200 with limits of seconds, is
   rerun from a script that has no other submission. Another test adds a program that renumbers the
-  lines and programs of those 1,000.
+  lines and programs of those 1,000. Suites are rerun alone too, and so is each of their tests, with
+  just what the earlier ones left of the totals.
 - Constant time isn't proved. test/constant_time.sh counts the instructions that each kind of call,
   an exit and a removal take, in families of 1,024 and of 16,384. They may grow by 5%, or by 25%
   where every process has a timer. It also compares loops 20 and 500 deep. It's skipped without
-  Valgrind. test/scale.sh runs families of a million, and loops 300,000 deep, under a timeout.
+  Valgrind. test/scale.sh runs families of a million, loops 300,000 deep and a suite of 200,000
+  tests, under a timeout.
 - Reading scripts and wording the trace are tested by examples.
 - Every run checks that the host never lends more cores or memory than it has, and gets them all back.
+  It also checks that no test is left to run. Given that check, it's proved that a test is only skipped
+  if a sum is over its total.
