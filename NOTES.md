@@ -1,14 +1,12 @@
 # Notes
 
 ## Open questions
-- **Must a submission's own limits fit the machine if every test overrides them?** They must here, as
-  without a suite. So on a machine of 8MiB, the default of 256MiB is refused even if each test says
-  `memory=4MiB`. Only the tests' limits could be checked instead.
-- **Does a test that takes no time keep its submission's place?** It does here. Only an empty program
-  takes none. Its next test arrives at that same moment, so it goes ahead of an arrival from a later
-  `submit` line. It could go behind those that had arrived already.
-- **Is the host blamed when waiting takes a suite's wall time over `total-elapsed`?** Not here. A test
-  "only looked slow" by its own elapsed limit, and a summary never says so.
+- **Does a timed loop see the time that its family waits for the host?** Not here. It goes by the
+  family's clock, as the elapsed limit does. By the wall clock a busy host would cost it passes,
+  and so change its charges, which rule 1 forbids.
+- **How far does a step take a process if it ends just as the turn does?** Here, through every loop
+  line up to the next step, since those take no time. So after an `end`, a `repeat for` just below
+  notes the time before the process queues. It could stop at the first such line instead.
 
 ## Rules that must always hold
 1. Other people's submissions never change my verdict or anything that I'm charged.
@@ -18,11 +16,14 @@
 5. Once a family is frozen, it does nothing more and is charged nothing more.
 6. After cleanup, a family has no processes, no pages and no timers.
 7. Checking a limit takes the same time however large the family is. Nesting loops, which is
-   free, can't hold up anyone's verdict. That goes for `repeat n` too, whatever `n` is.
+   free, can't hold up anyone's verdict. That goes for `repeat n` too, whatever `n` is, and for
+   `repeat for`, whatever the lengths are.
 8. Every rule for a submission, here and below, holds for each test of a suite.
 9. A test's verdict and charges depend on my earlier tests only through the two totals.
 10. My summary is exactly the sum of my tests.
 11. No test starts while anything of the one before is left, or once a sum is over its total.
+12. My timed loop never ends before its length has passed, and never goes round again after finding
+    that it has.
 
 ## Other rules
 - A family gets all the cores that it needs or none. While it has none its clock stops, sleeps included.
@@ -40,6 +41,9 @@
 - The totals count every test so far, running or stopped. Tests go on after a stopped one, and are
   skipped only once a sum is over its total, whichever limit was named.
 - Each test is a new arrival, at the moment that the one before is gone. It keeps no memory or turn.
+- A test that takes no time keeps its submission's place: the next goes ahead of later `submit` lines.
+- A test "only looked slow" by its own elapsed limit, never by `total-elapsed`. A summary never says so.
+- A `wait` with no children keeps its core, so the process reaches the next line at once.
 - A call takes effect after its microsecond is paid for, so running out of time there comes first.
 - A refused call has no effect, even in part. The verdict gives the total that it asked for.
 - At one moment, a family's older processes act first, and submissions go in the script's order.
@@ -51,6 +55,7 @@
   limit isn't whole pages, the processes limit is 0, a loop is empty, or a program's amount is 0.
 - So is one with an unknown or empty suite, two suites of one name, two tests of one name in a suite,
   `n=0`, or such limits on a test. A test has to fit the machine only if its suite is submitted to.
+- A submission's own limits have to fit the machine, even if every test overrides them.
 - A suite may have the same name as a program or a submission.
 - An amount can be at most 2^50 microseconds, bytes or times, with up to 18 decimal places. A
   summary's sums can be larger.
