@@ -66,8 +66,8 @@ pub fn Family.new(code: Code, program: ProgramId, terms: Terms, slice: Positive)
   }
 
   if family.meter.request(:processes, 1) {
-    family.start_process(code, program, none)
-    family.dispatch()
+    family.start_process(program, none)
+    family.dispatch(code)
   }
 
   family
@@ -147,7 +147,7 @@ pub fn Family.step(edit self, code: Code) -> Call? {
   timer = try @timers.pop(fires_before)
   prove if (old self).is_accounted_for() { @is_firing(timer.process) }
   call = @fire(code, timer.process)
-  if not @ready.is_empty() { @dispatch() }
+  if not @ready.is_empty() { @dispatch(code) }
   call
 }
 
@@ -211,31 +211,26 @@ fn Family.perform(edit self, code: Code, handle: Handle, action: Action) {
 
   claim @has_moved_only_own_pages(action, handle.slot, old self)
 
-  if action is not :exit { @processes.at(handle).fetch(code, @n) }
-  prove if (old self).is_calling(handle) { @is_calling(handle) }
-
   match action {
     :compute(_) | :print(_) => {}
     :allocate(pages) => @processes.add_pages(handle, pages)
     :free => @processes.free_pages(handle)
-    :spawn(program) => @start_process(code, program, handle)
+    :spawn(program) => @start_process(program, handle)
     :sleep(span) => return @sleep(handle, span)
     :wait => if @processes.at(handle).live_children > 0 { return @wait(handle) }
     :exit => return @exit(handle)
   }
 
   prove if (old self).is_calling(handle) { @is_calling(handle) }
-  @run(handle)
+  @run(code, handle)
 }
 
-fn Family.start_process(edit self, code: Code, program: ProgramId, parent: Handle?) {
+fn Family.start_process(edit self, program: ProgramId, parent: Handle?) {
   claim if (old self).is_consistent() { @is_consistent() }
   claim if parent is some(handle) and (old self).is_calling(handle) { @is_calling(handle) }
 
   @history.started += 1
-  var process = Process { pid: @history.started, parent, program }
-  process.fetch(code, @n)
-  @ready.push_back(@processes.insert(process))
+  @ready.push_back(@processes.insert(Process { pid: @history.started, parent, program }))
   if parent is some(handle) { @processes.at(handle).live_children += 1 }
 }
 
@@ -278,7 +273,7 @@ fn Family.make_ready(edit self, handle: Handle) {
 }
 
 // Gives the family's unused cores to its processes, in the order that they became ready.
-fn Family.dispatch(edit self) {
+fn Family.dispatch(edit self, code: Code) {
   claim @processes.count == old @processes.count and @processes.pages == old @processes.pages
   claim @spare_timers() == (old self).spare_timers()
   claim @has_same_pages(old self)
@@ -295,13 +290,15 @@ fn Family.dispatch(edit self) {
     process.turn_left = @slice
     @running += 1
     prove if (old self).is_consistent() { @is_calling(handle) }
-    @run(handle)
+    @run(code, handle)
   }
 }
 
-inline fn Family.run(edit self, handle: Handle) {
+// A process only moves on in its program here, so it reaches each line while it's running.
+inline fn Family.run(edit self, code: Code, handle: Handle) {
   claim if (old self).is_calling(handle) { @is_consistent() }
 
+  if @processes.at(handle).work_left == 0 { @processes.at(handle).fetch(code, @n) }
   span = @processes.at(handle).book_run()
   prove if (old self).is_calling(handle) { @has_true_timers() and @lacks_timer(handle) }
   @set_timer(handle, span)
