@@ -40,3 +40,19 @@ test "a mistake names its line" {
     ..,
   }
 }
+
+test "timed loops start in one jump, and end in one row unless a counted loop parts them" {
+  openers = "repeat for 4us; repeat 2; repeat for 3us; repeat n; repeat for 2us"
+  expect assemble("{openers}; wait" + "; end".repeat(6)) == [
+    :note_time(3),
+    :note_time(3),
+    :note_time(3),
+    :act(:wait, 7),
+    :repeat_for(0, 0),
+    :repeat_n(2, 6),
+    :repeat_for(0, 1),
+    :repeat(1, 2),
+    :repeat_for(1, 0),
+    :act(:exit, 1),
+  ]
+}

@@ -298,7 +298,7 @@ fn Family.dispatch(edit self, code: Code) {
 inline fn Family.run(edit self, code: Code, handle: Handle) {
   claim if (old self).is_calling(handle) { @is_consistent() }
 
-  if @processes.at(handle).work_left == 0 { @processes.at(handle).fetch(code, @n) }
+  if @processes.at(handle).work_left == 0 { @processes.at(handle).fetch(code, @n, @now()) }
   span = @processes.at(handle).book_run()
   prove if (old self).is_calling(handle) { @has_true_timers() and @lacks_timer(handle) }
   @set_timer(handle, span)

@@ -36,6 +36,44 @@ test "`repeat n` loops n times, in any descendant" {
   expect run_family("", "repeat n; spawn child; end", child, n).meter.used.output == n * n * n
 }
 
+test "a timed loop makes whole passes, at least one, until its length has passed" {
+  (length, passes) = each(("900ms", 129), ("1us", 1), ("14ms", 2), ("14.001ms", 3))
+  expect run_family("", "repeat for {length}; compute 7ms; end").meter.used.cpu == passes * 7000
+}
+
+test "a new process notes the time when its first turn begins" {
+  family = run_family("", "spawn child; compute 500us", "repeat for 10us; print 1B; end")
+  expect family.meter.used.output == 10
+}
+
+// The child leaves an orphan behind, which holds the only core as its grandparent wakes.
+const leaves_hog = "spawn hog; end; program hog; compute 500us"
+
+test "a process that wakes notes the time when its next turn begins" {
+  main = "spawn child; {each("sleep 5us", "wait")}; repeat for 10us; print 1B; end"
+  expect run_family("", main, leaves_hog).meter.used.output == 10
+}
+
+test "a process that wakes looks at the time when its next turn begins" {
+  main = "spawn child; repeat for 100us; print 1B; {each("sleep 5us", "wait")}; end"
+  expect run_family("", main, leaves_hog).meter.used.output == 1
+}
+
+test "a step that ends with its turn reaches the loop lines below it before it queues" {
+  last_step = each("compute 1us", "free")
+  ending = "spawn child; repeat for 1ms; print 1B; compute 997us; {last_step}; end"
+  expect run_family("", ending, "compute 500us").meter.used.output == 2
+
+  starting = "spawn child; repeat for 1us; compute 998us; {last_step}; end;"
+    + "repeat for 10us; print 1B; end"
+  expect run_family("", starting, "compute 500us").meter.used.output == 1
+}
+
+test "processes that are in one timed loop at once each time it for themselves" {
+  main = "repeat 3; spawn child; compute 2us; end"
+  expect run_family("cores=4", main, "repeat for 10us; print 1B; end").meter.used.output == 30
+}
+
 test "children that have exited still count" {
   family = run_family("cpu=10ms", "forever; spawn child; wait; end", "compute 3ms")
   expect family.meter.breach == Breach { resource: :cpu, reached: 10_001 }

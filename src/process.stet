@@ -1,5 +1,6 @@
 // One simulated process, and its place in its program.
 import ./code { Action, Code, ProgramId, Several }
+import ./timing { Stopwatch }
 import ./units { Positive }
 
 // Each family numbers its processes from 1, and never reuses a number.
@@ -21,6 +22,7 @@ pub data Process {
   live_children: Size = 0,
   next_instruction: Size = 0,
   repeats_left: List<Countdown> = [],  // For each open `repeat` that's past its first pass.
+  stopwatch: Stopwatch = Stopwatch(),
   action: Action = :exit,
   line: Size = 0,
 
@@ -32,8 +34,8 @@ pub data Process {
   due: ProofOnly<Int> = proof_only(0),  // When that timer fires, on the family's clock.
 }
 
-// Moves on to the program's next action.
-pub inline fn Process.fetch(edit self, code: Code, n: Positive) {
+// Moves on to the program's next action, at this time on the family's clock.
+pub inline fn Process.fetch(edit self, code: Code, n: Positive, now: Size) {
   claim @work_left == @action.cost()
   claim @state == old @state and @cpu == old @cpu and @due == old @due
 
@@ -51,6 +53,13 @@ pub inline fn Process.fetch(edit self, code: Code, n: Positive) {
       :repeat(top, times) => @end_pass(top, times)
       :repeat_n(top, past) => if n == 1 { @next_instruction = past } else { @end_pass(top, n) }
       :jump(top) => @next_instruction = top
+      :note_time(past) => {
+        @stopwatch.start(@next_instruction, now)
+        @next_instruction = past
+      }
+      :repeat_for(row, place) => {
+        @next_instruction = @stopwatch.end_pass(code.programs[@program].rows[row], place, n, now)
+      }
     }
   }
 }

@@ -4,7 +4,7 @@ test "an inner loop starts afresh on each pass of the outer one" {
   parsed = script.parse("program p\nrepeat 2\nrepeat 2\nfree\nend\nwait\nend\nend\nsubmit a p")
   var process = Process { pid: 1, parent: none, program: parsed.submissions[0].program }
   for action in [Action.free, :free, :wait, :free, :free, :wait, :exit] {
-    process.fetch(parsed.code, 1)
+    process.fetch(parsed.code, 1, 0)
     expect process.action == action
   }
 }
@@ -13,7 +13,7 @@ test "a process that starts inside a thousand loops doesn't hold a thousand coun
   nest = "repeat 2\n".repeat(1000) + "spawn p\n" + "end\n".repeat(1000)
   parsed = script.parse("program p\n{nest}end\nsubmit a p")
   var process = Process { pid: 1, parent: none, program: parsed.submissions[0].program }
-  process.fetch(parsed.code, 1)
+  process.fetch(parsed.code, 1, 0)
   expect process.repeats_left.size <= 1
 }
 
@@ -57,7 +57,7 @@ test "in any nest, a process acts in order, and has paid for the counts it holds
   parsed = script.parse("program p\n{body}end\nsubmit a p")
   var process = Process { pid: 1, parent: none, program: parsed.submissions[0].program }
   for taken, action in expected.first_items(action_count) {
-    process.fetch(parsed.code, n)
+    process.fetch(parsed.code, n, 0)
     expect process.action == action
 
     // Each further count takes twice as many actions, which the cpu limit does cover.

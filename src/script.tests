@@ -115,6 +115,22 @@ test "a mistake in a suite is explained, with its line" {
   expect_mistake("{text}; program p; end".replace(";", "\n"), line, message)
 }
 
+test "a mistake in a timed loop is explained, with its line" {
+  not_a_time = "expected a time such as 250us, 10ms or 1.5s, up to 1125899906.842624s, but found"
+  (text, line, message) = each(
+    ("repeat for; wait; end", 2, "expected repeat for TIME, but the length is missing"),
+    ("repeat for 0ms; wait; end", 2, "expected more than zero, but found '0ms'"),
+    ("repeat for 5; wait; end", 2, "{not_a_time} '5'"),
+    ("repeat for n; wait; end", 2, "{not_a_time} 'n'"),
+    ("repeat for 0.5us; wait; end", 2, "{not_a_time} '0.5us'"),
+    ("repeat for 1ms; end", 3, "a loop can't be empty"),
+    ("forever; repeat for 1ms; repeat for 1ms; end; end; end", 5, "a loop can't be empty"),
+    ("repeat for 1ms; repeat for 1ms; wait", 2, "this block has no 'end'"),
+  )
+
+  expect_mistake("program p; {text}; end".replace(";", "\n"), line, message)
+}
+
 test "a suite needs its end" {
   expect_mistake("\nsuite s\ntest t", 2, "this block has no 'end'")
 }
