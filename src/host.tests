@@ -3,7 +3,10 @@ import ./job { Delays, Outcome }
 import ./meter { Breach }
 import ./model { World }
 import ./script { parse }
-import ./worlds { random_crowd, random_suite_world, random_world, script_text, with_suites }
+import ./worlds {
+  random_crowd, random_suite_world, random_timed_world, random_world, script_text, with_suites,
+  with_timed_loops,
+}
 
 // Runs a script whose lines are separated by semicolons.
 fn score_lines(lines: Str) -> List<Scorecard> {
@@ -157,6 +160,7 @@ fn compare_with_model(world: World) -> List<Outcome> {
 test "every measurement matches a model that ticks each microsecond" (seed: u32) {
   _ = compare_with_model(random_world(seed))
   _ = compare_with_model(random_suite_world(seed))
+  _ = compare_with_model(random_timed_world(seed))
 }
 
 test "the model is matched on hundreds of cases of each verdict" {
@@ -174,6 +178,17 @@ test "and on hundreds of each verdict of a test" {
   var counts = Map<Text, Int>()
   for seed in 0..2000 {
     for outcome in compare_with_model(random_suite_world(seed)) {
+      counts.increment(verdict(outcome))
+    }
+  }
+
+  expect counts.size == 8 and counts.all((_, count) => count >= 200)
+}
+
+test "and on hundreds of each verdict with timed loops" {
+  var counts = Map<Text, Int>()
+  for seed in 0..3000 {
+    for outcome in compare_with_model(random_timed_world(seed)) {
       counts.increment(verdict(outcome))
     }
   }
@@ -230,6 +245,17 @@ test "nor do they change a test's, or which tests are skipped" {
   for seed in 0..30 {
     _ = compare_with_lone_runs(with_suites(random_crowd(seed), seed, 50_000))
   }
+}
+
+test "nor the passes that a timed loop makes" {
+  for seed in 0..1000 { _ = compare_with_lone_runs(random_timed_world(seed)) }
+  for seed in 0..10 {
+    _ = compare_with_lone_runs(with_timed_loops(random_crowd(seed), seed, 20))
+  }
+
+  hogs = "machine cores=1; program hog; compute 1s; end; submit b hog; submit c hog"
+  busy = run_lines("{hogs}; program p; repeat for 900ms; compute 7ms; end; end; submit a p")[2]
+  expect busy.meter.used.cpu == 903_000 and busy.delays.core_wait == 1_820_000
 }
 
 test "a test goes the same way without the earlier ones, given what they left of the totals" {

@@ -11,6 +11,8 @@ pub type Step =
   | wait
   | repeat(Int, List<Step>)
   | repeat_n(List<Step>)
+  | repeat_for(Int, List<Step>)
+  | repeat_until(Int, List<Step>)  // The `end` of a timed loop that has started.
   | forever(List<Step>)
 
 pub data Entry {
@@ -100,12 +102,14 @@ pub fn Run.exited_cpu(self) -> Int {
 }
 
 // Unrolls loops until a plain step comes first.
-fn Process.unroll(edit self, n: Int) {
+fn Process.unroll(edit self, n: Int, elapsed: Int) {
   while @steps.first() is some(step) {
     @steps = match step {
       :repeat(0, _) => @steps[1..]
       :repeat(times, body) => body + [Step.repeat(times - 1, body)] + @steps[1..]
       :repeat_n(body) => [Step.repeat(n, body)] + @steps[1..]
+      :repeat_for(length, body) => body + [Step.repeat_until(elapsed + length, body)] + @steps[1..]
+      :repeat_until(time, body) => if elapsed >= time { @steps[1..] } else { body + @steps }
       :forever(body) => body + @steps
       else => return
     }
@@ -162,7 +166,8 @@ fn Run.take_step(edit self, world: World, at: Int) {
       @all.push(Process { parent: at, steps: world.programs[program] })
     }
     :wait => if @has_children(at) { @all[at].state = :waiting }
-    :repeat(_, _) | :repeat_n(_) | :forever(_) => panic("loops have been unrolled")
+    :repeat(_, _) | :repeat_n(_) | :repeat_for(_, _) | :repeat_until(_, _) | :forever(_) =>
+      panic("loops have been unrolled")
   }
 
   if @crossed is not none { @refused = (at + 1, step) }
@@ -173,10 +178,13 @@ fn Run.take_step(edit self, world: World, at: Int) {
 // Does everything that takes no time, oldest process first.
 fn Run.settle(edit self, world: World) {
   while @crossed is none {
-    for edit process in @all { process.unroll(@n) }
     while @running() < @entry.cores and not @ready.is_empty() {
       next = @ready.remove(0)
       @all[next].state = :running(0)
+    }
+
+    for edit process in @all {
+      if process.state is :running(_) { process.unroll(@n, @elapsed) }
     }
 
     at = @all.find_where(process => process.is_due(@elapsed, world.slice)) else return

@@ -75,6 +75,40 @@ pub fn with_suites(take world: World, seed: Int, scale: Int) -> World {
   world
 }
 
+// A small world with timed loops. Those of odd seeds have suites too.
+pub fn random_timed_world(seed: Int) -> World {
+  with_timed_loops(
+    if seed % 2 == 0 { random_world(seed) } else { random_suite_world(seed) },
+    seed,
+    1,
+  )
+}
+
+// Adds timed loops, inside and around the others, whose lengths are `scale` times a small world's.
+pub fn with_timed_loops(take world: World, seed: Int, scale: Int) -> World {
+  var rng = random.new(seed + (1 << 32))
+  world.programs = world.programs.map(steps => timed(edit rng, steps, scale))
+  world
+}
+
+fn timed(edit rng: Rng, untimed: [Step], scale: Int) -> List<Step> {
+  var steps: List<Step> = untimed.map(step => match step {
+    :repeat(times, body) => :repeat(times, timed(edit rng, body, scale))
+    :repeat_n(body) => :repeat_n(timed(edit rng, body, scale))
+    :forever(body) => :forever(timed(edit rng, body, scale))
+    else => step
+  })
+
+  while not steps.is_empty() and rng.below(3) > 0 {
+    from = rng.below(steps.size)
+    to = from + 1 + rng.below(steps.size - from)
+    length = 1 + rng.below(16 * scale)
+    steps = steps[..from] + [Step.repeat_for(length, steps[from..to])] + steps[to..]
+  }
+
+  steps
+}
+
 fn sometimes(edit rng: Rng, low: Int, high: Int) -> Int? {
   if rng.below(2) == 0 { none } else { low + rng.below(high - low + 1) }
 }
@@ -164,6 +198,8 @@ pub fn step_text(step: Step) -> Text {
     :wait => "wait"
     :repeat(times, body) => "repeat {times}\n{block_text(body)}"
     :repeat_n(body) => "repeat n\n{block_text(body)}"
+    :repeat_for(length, body) => "repeat for {length}us\n{block_text(body)}"
+    :repeat_until(_, _) => panic("only a running model makes this step")
     :forever(body) => "forever\n{block_text(body)}"
   }
 }
