@@ -4,8 +4,8 @@ import ./meter { Breach }
 import ./model { World }
 import ./script { parse }
 import ./worlds {
-  random_crowd, random_suite_world, random_timed_world, random_world, script_text, with_suites,
-  with_timed_loops,
+  random_crowd, random_nest, random_suite_world, random_timed_world, random_world, script_text,
+  with_suites, with_timed_loops,
 }
 
 // Runs a script whose lines are separated by semicolons.
@@ -194,6 +194,13 @@ test "and on hundreds of each verdict with timed loops" {
   }
 
   expect counts.size == 8 and counts.all((_, count) => count >= 200)
+}
+
+test "and on deep nests of timed loops, most of which run to their end" {
+  outcomes = List.filled_by(1000, seed => compare_with_model(random_nest(seed)))
+  for test in 0..2 {
+    expect outcomes.count(tests => tests[test].meter.breach is none) > 500
+  }
 }
 
 // Reruns each submission on an idle machine that's just large enough, and returns the crowd's

@@ -17,6 +17,19 @@ test "a process that starts inside a thousand loops doesn't hold a thousand coun
   expect process.repeats_left.size <= 1
 }
 
+test "nor a thousand notes of the time, and it keeps none after its loops" {
+  nest = "repeat for 1us\nrepeat n\n".repeat(1000) + "spawn p\n" + "end\n".repeat(2000)
+  parsed = script.parse("program p\n{nest}end\nsubmit a p")
+  var process = Process { pid: 1, parent: none, program: parsed.submissions[0].program }
+  var one_note = Stopwatch()
+  one_note.start(1, 7)
+
+  process.fetch(parsed.code, 1, 7)
+  expect process.stopwatch == one_note
+  process.fetch(parsed.code, 1, 8)
+  expect process.stopwatch == Stopwatch() and process.action == :exit
+}
+
 type Times = Int where 1 <= it <= 3
 type Loop = repeat(Times) | repeat_n | endless
 

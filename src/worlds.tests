@@ -109,6 +109,37 @@ fn timed(edit rng: Rng, untimed: [Step], scale: Int) -> List<Step> {
   steps
 }
 
+// One nest of up to 40 loops, most of them timed, which is run with an n of 1 and of 2. The outer
+// ones tend to be longer, so that a pass can end any number of them.
+pub fn random_nest(seed: Int) -> World {
+  var rng = random.new(seed)
+  var body: List<Step> = [:print(1), :sleep(1 + rng.below(20))]
+  for depth in 1..=1 + rng.below(40) {
+    body = match rng.below(30) {
+      0 => [Step.print(depth)] + body
+      1 => body + [Step.print(depth)]
+      2 => [:repeat(1 + rng.below(2), body)]
+      3..=5 => [:repeat_n(body)]
+      else => [:repeat_for(1 + rng.below(2 * depth), body)]
+    }
+  }
+
+  entry = Entry {
+    program: 0,
+    arrival: 0,
+    cores: 1,
+    cpu: 500,
+    elapsed: 500,
+    memory: 0,
+    processes: 1,
+    output: 20_000,
+    suite: 0,
+  }
+
+  suite = Suite { tests: [Test { n: 1 }, Test { n: 2 }] }
+  World { cores: 1, memory: 1, slice: 5, programs: [body], entries: [entry], suites: [suite] }
+}
+
 fn sometimes(edit rng: Rng, low: Int, high: Int) -> Int? {
   if rng.below(2) == 0 { none } else { low + rng.below(high - low + 1) }
 }

@@ -53,20 +53,21 @@ expect_growth 25 "$calls" wait cores=1 finished
 expect_growth 25 "$calls" wait cores=$children finished
 expect_growth 25 'allocate 4KiB; sleep 1000s' wait cores=1 'stopped by the elapsed limit'
 
-# nest DEPTH LOOP
+# nest DEPTH LOOP BODY
+# LOOP may be several, with semicolons between them. A %d in it counts the levels from the inside.
 nest() {
-  awk -v depth="$1" -v loop="$2" 'BEGIN {
-    for (i = 0; i < depth; i++) printf "%s;", loop
-    printf "print 1B"
-    for (i = 0; i < depth; i++) printf ";end"
+  awk -v depth="$1" -v loop="$2" -v body="$3" 'BEGIN {
+    for (i = depth; i > 0; i--) printf loop ";", i
+    printf "%s", body
+    for (i = depth * split(loop, loops, ";"); i > 0; i--) printf ";end"
   }'
 }
 
-# expect_free_nesting LOOP VERDICT
+# expect_free_nesting LOOP VERDICT [BODY]
 # Each script has both programs, so that it takes as long to read.
 expect_free_nesting() {
-  few=$(nest 20 "$1")
-  many=$(nest 500 "$1")
+  few=$(nest 20 "$1" "${3:-print 1B}")
+  many=$(nest 500 "$1" "${3:-print 1B}")
   shallow=$(count_instructions 1 "$few; end; program unused; $many" wait output=64KiB "$2")
   deep=$(count_instructions 1 "$many; end; program unused; $few" wait output=64KiB "$2")
   echo "$1: $shallow instructions 20 deep, and $deep 500 deep"
@@ -78,3 +79,9 @@ expect_free_nesting 'repeat n' finished
 for loop in 'repeat 2' 'repeat 1000' forever; do
   expect_free_nesting "$loop" 'stopped by the output limit'
 done
+
+# A row of timed loops is searched by halves, which takes 9 steps in place of 5.
+expect_free_nesting 'repeat for 1us' finished
+expect_free_nesting 'repeat for 1us; repeat n' finished
+expect_free_nesting 'repeat for %dus' finished 'sleep 1ms'
+expect_free_nesting 'repeat for 1us; repeat 2' 'stopped by the output limit'

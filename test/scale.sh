@@ -78,6 +78,27 @@ for count in 1 n; do
   expect_line 'fay: stopped by the cpu limit of 1s: the total reached 1.000001s'
 done
 
+# timed_nest BODY LIMITS
+# 300,000 timed loops, each longer than the one inside it, with a `repeat n` between each two.
+timed_nest() {
+  echo "submit fay nest $2; program nest; forever"
+  seq -f 'repeat for %gus; repeat n' 300000 -1 1
+  echo "$1"
+  awk 'BEGIN { for (i = 0; i < 600002; i++) print "end" }'
+}
+
+# A million sleeps, each of which ends two thirds of those loops, or all of them.
+for length in 200ms 1s; do
+  timed_nest "sleep $length" elapsed=2000000s | tr ';' '\n' > nest
+  timeout 120 "$PROGRAM" nest > out
+  expect_line 'fay: stopped by the cpu limit of 1s: the total reached 1.000001s'
+done
+
+# A million processes that are all inside those loops at once.
+timed_nest 'spawn nest; wait' 'cpu=5s processes=1000000' | tr ';' '\n' > nest
+timeout 120 "$PROGRAM" nest > out
+expect_line '  frozen     1,000,000 processes, 0 pages, 0 timers'
+
 # A suite of 200,000 tests that uses exactly its total, for one of as many submissions.
 {
   printf 'program work\ncompute 1ms\nend\nsuite long total-cpu=200s\n'
