@@ -202,6 +202,7 @@ fn Family.request(edit self, action: Action) -> Bool {
 
 fn Family.perform(edit self, code: Code, handle: Handle, action: Action) {
   claim if (old self).is_calling(handle) { @is_consistent() }
+  claim @spare_timers() <= (old self).spare_timers() + 1
   claim @totals()
     == if action is :print(_) {
       (old self).totals()
