@@ -68,8 +68,20 @@ run at once. Times are in `us`, `ms` or `s`, and sizes in `B`, `KiB`, `MiB` or `
 | `wait` | Waits until this process's own children have exited. |
 | `repeat COUNT` or `forever` | Loops over the lines up to its `end`. |
 | `repeat n` | Loops the test's `n` times, which is 1 if it gives none or there's no suite. |
+| `repeat for TIME` | Loops until that much elapsed time has passed. |
 
 The six kernel calls, from `sleep` to `wait`, each cost 1us of processor time. Loops and exits are free.
+
+A process notes the time when it reaches `repeat for`, and looks again at each pass's `end`. It goes
+on below once the whole length has passed, so there's always one pass, and only a limit cuts one short.
+
+    repeat for 900ms    # Makes 129 passes, which take 903ms.
+      compute 7ms
+    end
+
+Time passes while the process sleeps, waits or queues behind its own family, and not while the family
+waits for the host. A process only reaches a line while it's running, so after it's spawned or wakes,
+that's when its next turn begins. A step that ends just as its turn does still takes it onward.
 
 ## Suites
 
@@ -104,9 +116,10 @@ one freezes the family at once, and the host then removes its processes one at a
 submission's scorecard (src/scorecard.stet) adds up its tests, and tells the next one only the two sums.
 
 Limit checks take constant time, and finding the next timer takes logarithmic time. A kernel call
-takes about 30 ns to simulate. A fork bomb of a million processes takes 0.4 s and 150 MB, and
+takes about 30 ns to simulate. A fork bomb of a million processes takes 0.4 s and 170 MB, and
 100,000 submissions that each compute for a second take 2 s. A run takes longer with more calls and
-more slices, but not with deeper loops. A million short tests take 3 s and up to 400 MB.
+more slices. Deeper loops add nothing, but for a logarithmic search of timed loops that end together
+(src/timing.stet). A million short tests take 3 s and up to 400 MB.
 
 ## What's proved
 
@@ -144,6 +157,12 @@ never panics or hangs is only tested. What's said of a submission holds for each
 - A verdict that names a total has the suite's figure for it, and the sum of the tests so far.
 - A test arrives at the moment that the one before is gone, and never starts while any of it is left.
 
+**Timed loops** (src/timing.stet)
+- Given the time that a process noted for a loop, it goes round again from that loop's `end` exactly
+  when less than the length has passed. If it leaves several loops at once, each one's length has passed.
+- Starting or ending an inner loop never changes the time that was noted for a loop that goes on
+  around it. That the time is noted and looked at on the right lines and moments is only tested.
+
 **Cleanup**
 - A family's verdict and charges stay as they were when it was frozen.
 - Every submission ends with no processes, no pages and no timers on its clock. The `frozen` and
@@ -160,20 +179,23 @@ never panics or hangs is only tested. What's said of a submission holds for each
 - That a process follows its program, how long each run and sleep lasts, the order of events, and
   who gets a core or memory next, are compared with a plain model that ticks every microsecond, on
   3,000 random scripts and 2,000 more with suites. Those also test `repeat n`, and that a test's
-  limits override its submission's.
+  limits override its submission's. Timed loops are compared on another 3,000, and on 1,000 nests up
+  to 40 deep.
 - Every word of a report is compared with one made from that model, on 1,000 scripts and 1,000 with
   suites, including which test a summary says was stopped first. The two share the spelling of
   amounts, which is tested by reading it back.
 - Each submission of 1,000 small scripts, and of 200 crowds of up to 200 with limits of seconds, is
   rerun from a script that has no other submission. Another test adds a program that renumbers the
   lines and programs of those 1,000. Suites are rerun alone too, and so is each of their tests, with
-  just what the earlier ones left of the totals.
+  just what the earlier ones left of the totals. So are 1,000 scripts with timed loops.
 - Constant time isn't proved. test/constant_time.sh counts the instructions that each kind of call,
   an exit and a removal take, in families of 1,024 and of 16,384. They may grow by 5%, or by 25%
   where every process has a timer. It also compares loops 20 and 500 deep. It's skipped without
   Valgrind. test/scale.sh runs families of a million, loops 300,000 deep and a suite of 200,000
   tests, under a timeout.
 - Reading scripts and wording the trace are tested by examples.
+- Each `end` of a timed loop checks that the process has a note of its start, and none left over from
+  the loops inside it.
 - Every run checks that the host never lends more cores or memory than it has, and gets them all back.
   It also checks that no test is left to run. Given that check, it's proved that a test is only skipped
   if a sum is over its total.
