@@ -123,18 +123,22 @@ more slices. Deeper loops add nothing, but for a logarithmic search of timed loo
 
 ## What's proved
 
-These hold for every script, once it has been read. They're about runs that finish: that a run
-never panics or hangs is only tested. What's said of a submission holds for each test of a suite, and
-"a time limit" includes the suite's totals.
+These rules hold for every script. What's said of a submission holds for each test of a suite, and
+"a time limit" includes the suite's totals. They all rely on four things that are only tested:
+- The script is read correctly.
+- Each process follows its program, and computes and sleeps for as long as that says.
+- The verdicts and figures are put into the right words.
+- The run finishes, and doesn't panic or hang.
 
 **Load** (src/host.stet, src/job.stet and src/alone.stet)
-- Other submissions never change a verdict or a charge. Given the same programs, limits, suite and
-  slice, a submission gets the same verdict, usage and `family` and `frozen` figures, and skips the
-  same tests, whatever else is submitted, whenever it arrives, and whatever cores and memory the
-  machine has. `--alone` keeps all four the same. An edit that renumbers the script's lines or
-  programs is outside the proof.
-- Waiting for a core or for memory never counts as elapsed time, which is that of a run that never
-  waited. Wall time is exactly the elapsed time plus those waits and the cleanup.
+- Other submissions never change a submission's verdict, its usage, its `family` and `frozen` figures,
+  or which tests it skips. Nor do its arrival time, the machine's cores and memory, or `--alone`. Load
+  can change the `wall` line, and whether it "only looked slow".
+- That proof compares scripts with the same slice and the same programs, numbered alike and on the same
+  lines. Adding someone else's program, or a line above a program, is only tested.
+- Waiting for the host's cores or memory never counts as elapsed time. Waiting behind the family's own
+  processes does count, even on an idle machine.
+- Wall time is exactly the elapsed time, plus the waits for the host, plus the cleanup.
 
 **Totals** (src/family.stet and src/family_rules.stet)
 - A family is charged one core for each running process, and runs as many of its ready processes as
@@ -158,10 +162,11 @@ never panics or hangs is only tested. What's said of a submission holds for each
 - A test arrives at the moment that the one before is gone, and never starts while any of it is left.
 
 **Timed loops** (src/timing.stet)
-- Given the time that a process noted for a loop, it goes round again from that loop's `end` exactly
-  when less than the length has passed. If it leaves several loops at once, each one's length has passed.
-- Starting or ending an inner loop never changes the time that was noted for a loop that goes on
-  around it. That the time is noted and looked at on the right lines and moments is only tested.
+- The check at a loop's `end` calls for another pass exactly when less than the length has passed since
+  the noted time. If it ends several timed loops at once, each one's length has passed.
+- Starting or ending an inner loop never changes the time that was noted for a loop around it.
+- Only the check and the notes are proved. That a process notes and checks the time at the right lines
+  and moments, and then goes where the check says, is only tested.
 
 **Cleanup**
 - A family's verdict and charges stay as they were when it was frozen.
@@ -169,10 +174,11 @@ never panics or hangs is only tested. What's said of a submission holds for each
   `left` figures count every one that the family has.
 
 **Reports** (src/report.stet)
-- A submission is only called stopped if it went over the limit that's named. The host is blamed
-  exactly when it finished, and its waits took the wall time over its elapsed limit.
+- A submission is only called stopped if it went over the limit that's named, or made a call that would.
+- It "only looked slow" exactly when it finished, and waiting for the host took its wall time over its
+  elapsed limit.
 - A summary's times are exactly the sums of its tests', and it counts each test once, by its verdict.
-- The parts of the `wall` line add up. These three proofs stop before the figures are put into words.
+- The parts of the `wall` line add up.
 
 ## What's only tested or checked
 
