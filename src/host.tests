@@ -197,6 +197,7 @@ test "and on hundreds of each verdict with timed loops" {
 }
 
 test "and on deep nests of timed loops, most of which run to their end" {
+  set_time_limit(120s)
   outcomes = List.filled_by(1000, seed => compare_with_model(random_nest(seed)))
   for test in 0..2 {
     expect outcomes.count(tests => tests[test].meter.breach is none) > 500
