@@ -861,3 +861,59 @@ test "a timed loop of no length gives no verdicts" with scenarios {
     expect run_command("", input: script) == CommandResult { exit_code: 1, stderr }
   })
 }
+
+test "the example gets the same verdicts with a lone CR after each line" with scenarios {
+  expect_output("", interview.utf8_lossy().replace("\n", "\r"), interview_report.utf8_lossy())
+}
+
+test "LF, CRLF and a lone CR each end one line, and its comment" with scenarios {
+  script = "# Mixed line ends\rprogram p\r\n  compute 1ms # warm up\r\r  allocate 8KiB\n\rend\r"
+    + "submit x p # note\rsubmit y p memory=4KiB\r"
+  expected = """
+    x: finished within its limits
+      cpu        1.001ms of 1s
+      elapsed    1.001ms of 5s
+      memory     8KiB of 256MiB at the peak
+      processes  1 of 32 at the peak
+      output     0B of 1MiB
+      family     1 started, 1 exited after using 1.001ms of cpu
+      wall       1.001ms = 1.001ms elapsed
+      left       0 processes, 0 pages, 0 timers
+
+    y: stopped by the memory limit of 4KiB: process 1 on line 5 would have made the total 8KiB
+      cpu        1.001ms of 1s
+      elapsed    1.001ms of 5s
+      memory     0B of 4KiB at the peak
+      processes  1 of 32 at the peak
+      output     0B of 1MiB
+      family     1 started, 0 exited after using 0s of cpu
+      wall       1.011ms = 1.001ms elapsed + 10us cleanup
+      frozen     1 process, 0 pages, 0 timers
+      left       0 processes, 0 pages, 0 timers
+
+    """
+
+  expect_output("", script, expected)
+}
+
+test "a script with no submission is a mistake, whatever the options" with scenarios {
+  script = each("", "program p\ncompute 1ms\nend\n# submit ana p\n")
+  arguments = each("", "--trace", "--alone ana")
+  stderr = "verdicts: the script has no submission\n"
+  with_tool(() => {
+    expect run_command(arguments, input: script) == CommandResult { exit_code: 1, stderr }
+  })
+}
+
+test "its other mistakes come first" with scenarios {
+  (script, message) = each(
+    ("program p; spawn ghost; end", "line 2: there's no program named 'ghost'"),
+    ("program p; wait", "line 1: this block has no 'end'"),
+    ("suite s; test t", "line 1: this block has no 'end'"),
+  )
+
+  with_tool(() => {
+    expect run_command("", input: script.replace(";", "\n"))
+      == CommandResult { exit_code: 1, stderr: "verdicts: {message}\n" }
+  })
+}
