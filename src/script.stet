@@ -29,6 +29,7 @@ pub type Script {
   pub readonly suites: List<Suite>,
   pub readonly submissions: List<Submission>,
 }
+  claim not @submissions.is_empty()
 
 pub fn Script.suite_of(self, submission: Size) -> read Suite {
   if @submissions[submission].suite is some(id) { @suites[id] } else { single_run }

@@ -1,4 +1,6 @@
+import random { Rng }
 import ./meter { Amounts }
+import ./worlds { random_timed_world, script_text }
 
 test "a submission takes the limits above it, and then its own" {
   script = parse("""
@@ -21,6 +23,40 @@ test "a submission takes the limits above it, and then its own" {
 test "a script may be empty, or saved on Windows" {
   expect parse("").submissions.is_empty()
   expect parse("\u{feff}program p\r\nend\r\nsubmit a p\r\n").submissions.size == 1
+}
+
+// Ends each line in any of the three ways, and the last perhaps not at all.
+fn with_mixed_ends(edit rng: Rng, lines: [Text]) -> Text {
+  var text = ""
+  for index, line in lines {
+    text.add(line)
+    end = ["\r", "\r\n", "\n"][rng.below(3)]
+
+    // An LF straight after a CR would make one CRLF of two line ends.
+    text.add(if end == "\n" and text.ends_with("\r") { "\r\n" } else { end })
+    if index == lines.size - 1 and rng.below(2) == 0 { return text.trim_end() }
+  }
+
+  text
+}
+
+test "every line is read and numbered in the same way, however it ends" {
+  for seed in 0..300 {
+    var rng = random.new(seed), lines = List<Text>()
+    for line in script_text(random_timed_world(seed)).lines() {
+      while rng.below(3) == 0 { lines.push(["", " ", "#", "# submit lost p0"][rng.below(4)]) }
+      lines.push(if rng.below(3) == 0 { "{line} # note" } else { line })
+    }
+
+    script = parse(with_mixed_ends(edit rng, lines))
+    expect script == parse(lines.join("\n"))
+    expect script.submissions.map(submission => submission.line - 1)
+      == List.filled_by(lines.size, at => at).filter(at => lines[at].starts_with("submit"))
+
+    at = rng.below(lines.size)
+    lines.insert(at, "nonsense")
+    expect parse(with_mixed_ends(edit rng, lines)) fails Mistake { line: at + 1, .. }
+  }
 }
 
 test "a mistake is explained, with its line" {
