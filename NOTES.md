@@ -24,6 +24,7 @@
 11. No test starts while anything of the one before is left, or once a sum is over its total.
 12. My timed loop never ends before its length has passed, and never goes round again after finding
     that it has.
+13. How a script's lines end never changes its answer.
 
 ## Other rules
 - A family gets all the cores that it needs or none. While it has none its clock stops, sleeps included.

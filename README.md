@@ -57,6 +57,9 @@ couldn't be written. A reader that goes away, as `head` does, ends it with 141.
 `limits` applies to the submissions below it. Its `cores` is how many of a family's processes may
 run at once. Times are in `us`, `ms` or `s`, and sizes in `B`, `KiB`, `MiB` or `GiB`.
 
+LF, CRLF and a lone CR each end one line, and any comment on it, in any mixture. A script with no
+submission is a mistake, whatever the options, though its other mistakes are reported first.
+
 | In a program | What it does |
 |-|-|
 | `compute TIME` | Uses that much processor time. |

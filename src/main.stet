@@ -4,7 +4,7 @@ import system
 import ./host { ClockOverflow }
 import ./line { Mistake }
 import ./report
-import ./script { NoSuchSubmission, parse }
+import ./script { NoSuchSubmission, NothingSubmitted, parse }
 import ./timeline
 
 // Runs a script's submissions on one simulated machine, and explains each verdict. With no SCRIPT,
@@ -47,6 +47,7 @@ fn main() -> u8 {
   run(options) catch failure {
     return match failure {
       Mistake(mistake) => complain(1, "line {mistake.line}: {mistake.message}")
+      NothingSubmitted(_) => complain(1, "the script has no submission")
       ClockOverflow(_) => complain(1, "the script runs for over 2,000 simulated years")
       NoSuchSubmission(missing) => complain(2, "there's no submission named '{missing.name}'")
       io.Error(error) => complain(2, "{error}")

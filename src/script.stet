@@ -69,18 +69,27 @@ type Parser {
   names: Set<Text> = Set(),
 }
 
+// The script has no other mistake, but there's nothing to run.
+pub data NothingSubmitted {}
+
 pub fn parse(text: Str) -> Script {
   var parser = Parser { assembler: Assembler(), suite_reader: SuiteReader() }
-  for index, line in text.trim_prefix("\u{feff}").lines() { parser.add_line(Line(index + 1, line)) }
+  var number = 0
 
-  Parser { assembler, suite_reader, machine, submissions, .. } = take parser
-  script = Script {
-    machine: machine else Machine {},
-    code: assembler.finish(),
-    suites: suite_reader.finish(),
-    submissions,
+  // `lines` splits at LF and CRLF, so any CR that it leaves is a lone one.
+  for piece in text.trim_prefix("\u{feff}").lines() {
+    for line in piece.split('\r') {
+      number += 1
+      parser.add_line(Line(number, line))
+    }
   }
 
+  Parser { assembler, suite_reader, machine, submissions, .. } = take parser
+  code = assembler.finish()
+  suites = suite_reader.finish()
+  if submissions.is_empty() { fail NothingSubmitted {} }
+
+  script = Script { machine: machine else Machine {}, code, suites, submissions }
   script.check_submitted_suites()
   script
 }

@@ -20,8 +20,8 @@ test "a submission takes the limits above it, and then its own" {
   expect late.allowance.limits == Amounts { ..early.allowance.limits, cpu: 2_000_000, output: 0 }
 }
 
-test "a script may be empty, or saved on Windows" {
-  expect parse("").submissions.is_empty()
+test "a script may be saved on Windows, but can't be empty" {
+  expect parse("") fails NothingSubmitted {}
   expect parse("\u{feff}program p\r\nend\r\nsubmit a p\r\n").submissions.size == 1
 }
 
@@ -111,7 +111,8 @@ test "a test takes its submission's limits and then its own, wherever its suite 
 }
 
 test "a suite that nobody submits to needn't fit the machine" {
-  expect parse("suite s\ntest t cores=5 memory=5GiB\nend").suites.size == 1
+  text = "suite s; test t cores=5 memory=5GiB; end; program p; end; submit a p"
+  expect parse(text.replace(";", "\n")).suites.size == 1
 }
 
 test "a mistake in a suite is explained, with its line" {
@@ -172,7 +173,7 @@ test "a suite needs its end" {
 }
 
 fn expect_mistake(text: Str, line: Size, message: Str) {
-  _ = parse(text) catch mistake {
+  _ = parse(text) catch Mistake(mistake) {
     expect mistake == Mistake { line, message }
     return
   }
