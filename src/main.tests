@@ -917,3 +917,53 @@ test "its other mistakes come first" with scenarios {
       == CommandResult { exit_code: 1, stderr: "verdicts: {message}\n" }
   })
 }
+
+test "a suite that lasts for millennia takes away nobody's verdict" with scenarios {
+  tests = List.filled_by(73, index => "test t{index + 1};").join("")
+  script = "program nap; sleep 1000000000s; end; program quick; compute 1ms; end;"
+    + "suite ages; {tests} end; submit ana nap suite=ages elapsed=1100000000s; submit ben quick"
+  var expected = """
+    ana: 73 finished, 0 stopped, 0 skipped
+      cpu        73us
+      elapsed    73000000000.000073s
+      wall       73000000000.000073s = 73000000000.000073s elapsed
+
+    """
+
+  for test in 1..=73 {
+    expected.add("""
+
+      ana/t{test}: finished within its limits
+        cpu        1us of 1s
+        elapsed    1000000000.000001s of 1100000000s
+        memory     0B of 256MiB at the peak
+        processes  1 of 32 at the peak
+        output     0B of 1MiB
+        family     1 started, 1 exited after using 1us of cpu
+        wall       1000000000.000001s = 1000000000.000001s elapsed
+        left       0 processes, 0 pages, 0 timers
+
+      """)
+  }
+
+  expected.add("""
+
+    ben: finished within its limits
+      cpu        1ms of 1s
+      elapsed    1ms of 5s
+      memory     0B of 256MiB at the peak
+      processes  1 of 32 at the peak
+      output     0B of 1MiB
+      family     1 started, 1 exited after using 1ms of cpu
+      wall       1ms = 1ms elapsed
+      left       0 processes, 0 pages, 0 timers
+
+    """)
+
+  input = script.replace(";", "\n")
+  with_tool(() => {
+    expect run_command("", input: input) == CommandResult { stdout: expected }
+    expect run_command("--trace", input: input).stdout
+      .ends_with("\n73000000000.000073 ana/t73: gone\n\n{expected}")
+  })
+}
