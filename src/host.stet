@@ -73,7 +73,7 @@ spec fn Host.is_in_hand(self, id: Int) -> Bool { @places(id) == 0 and @accounted
 
 // Runs every submission to its end, and returns their scorecards in the script's order.
 pub fn run(script: Script, observe: fn(Size, TestId, Event)) -> List<Scorecard> {
-  claim if succeeds { result.size == script.submissions.size }
+  claim succeeds and result.size == script.submissions.size
   claim if succeeds {
     every id, card in result { card.is_final(plan_of(script, id)) }
   }
