@@ -25,6 +25,7 @@
 12. My timed loop never ends before its length has passed, and never goes round again after finding
     that it has.
 13. How a script's lines end never changes its answer.
+14. Every submission in an accepted script gets its verdict, however long the others last.
 
 ## Other rules
 - A family gets all the cores that it needs or none. While it has none its clock stops, sleeps included.
@@ -58,6 +59,5 @@
   `n=0`, or such limits on a test. A test has to fit the machine only if its suite is submitted to.
 - A submission's own limits have to fit the machine, even if every test overrides them.
 - A suite may have the same name as a program or a submission.
-- An amount can be at most 2^50 microseconds, bytes or times, with up to 18 decimal places. A
-  summary's sums can be larger.
-- A whole run can last 2^56 microseconds. A longer one gives nobody a verdict, and exits with 1.
+- An amount can be at most 2^50 microseconds, bytes or times, with up to 18 decimal places. A wait, a
+  summary's sums and the trace's times can be larger, and are still exact.

@@ -6,22 +6,22 @@ import ./alone { plan_of, suite_of }
 import ./job { Event, Job, JobId }
 import ./scorecard { Scorecard }
 import ./script { Script, TestId }
+import ./units { LongTime, max_amount }
 
-// The wall clock would pass 2^56 microseconds, which is over 2,000 years.
-pub data ClockOverflow {}
-
+// `due` counts from the host's epoch. A heap of LongTimes would make a busy run a fifth slower.
 type Timer { due: Size, job: JobId }
 
 fn fires_before(a: Timer, b: Timer) -> Bool { (a.due, a.job) < (b.due, b.job) }
 
 // A submission's next test, which starts once its memory can be set aside.
-type Arrival { time: Size, job: JobId, memory: Size }
+type Arrival { time: LongTime, job: JobId, memory: Size }
 
 fn arrives_before(a: Arrival, b: Arrival) -> Bool { (a.time, a.job) < (b.time, b.job) }
 
 type Host {
   script: read Script,
-  now: Size = 0,
+  epoch: LongTime = 0,  // A recent moment on the wall clock.
+  since_epoch: Size = 0,
   free_cores: Size,
   free_memory: Size,
   not_started: Heap<Arrival> = Heap(),
@@ -45,7 +45,7 @@ type Host {
 
   // A job's timer is at the moment up to which it has accounted for its wall time. A job in the
   // queue has accounted for all but its wait there. No job is in two places, or twice in one.
-  claim every timer in @timers.items() { @accounted_until(timer.job) == timer.due }
+  claim every timer in @timers.items() { @accounted_until(timer.job) == @epoch + timer.due }
   claim every id in @run_queue.items() {
     id < @jobs.size and @jobs[id] is some(job) and @accounted_until(id) == job.queued_at
   }
@@ -69,21 +69,22 @@ spec fn Host.places(self, id: Int) -> Int {
 }
 
 // The host has taken this job from its place, and the job has accounted for all its time so far.
-spec fn Host.is_in_hand(self, id: Int) -> Bool { @places(id) == 0 and @accounted_until(id) == @now }
+spec fn Host.is_in_hand(self, id: Int) -> Bool {
+  @places(id) == 0 and @accounted_until(id) == @now()
+}
 
 // Runs every submission to its end, and returns their scorecards in the script's order.
-pub fn run(script: Script, observe: fn(Size, TestId, Event)) -> List<Scorecard> {
+pub fn run(script: Script, observe: fn(LongTime, TestId, Event)) -> List<Scorecard> {
   claim succeeds and result.size == script.submissions.size
-  claim if succeeds {
-    every id, card in result { card.is_final(plan_of(script, id)) }
-  }
+  claim every id, card in result { card.is_final(plan_of(script, id)) }
 
   var host = Host(script)
   for id in 0..script.submissions.size { host.await_next_test(id, script.submissions[id].arrival) }
   loop {
     host.admit(observe)
     host.grant_cores(observe)
-    host.now = host.next_moment() else break
+    host.since_epoch = host.next_moment() else break
+    if host.since_epoch > max_amount { host.start_epoch() }
     while host.pop_due_timer() is some(id) { host.fire(id, observe) }
   }
 
@@ -137,27 +138,42 @@ fn Host.new(script: read Script) -> Host {
 
 fn Host.job(self, id: JobId) -> edit Job { @jobs[id] else panic("the job is under way") }
 
+fn Host.now(self) -> LongTime { @epoch + @since_epoch }
+
+// When something next happens, counted from the epoch.
 fn Host.next_moment(self) -> Size? {
   next_timer = @timers.peek()?.due
-  arrival = @not_started.peek()?.time else return next_timer
-  if arrival > @now { min(arrival, next_timer else arrival) } else { next_timer }
+  time = @not_started.peek()?.time else return next_timer
+  if time <= @now() { return next_timer }
+
+  arrival = Size(time - @epoch)
+  min(arrival, next_timer else arrival)
+}
+
+// Makes this moment the epoch. No timer is set for much over max_amount, so each is only moved
+// once.
+fn Host.start_epoch(edit self) {
+  passed = @since_epoch
+  timers = @timers.unordered().map(timer => Timer { ..timer, due: timer.due - passed })
+  @timers = Heap.of(timers, fires_before)
+  @epoch += passed
+  @since_epoch = 0
 }
 
 fn Host.set_timer(edit self, job: JobId, span: Size) {
-  proved require @places(job) == 0 and @accounted_until(job) == @now + span
+  proved require @places(job) == 0 and @accounted_until(job) == @now() + span
 
-  due = Size.of(@now + span) else fail ClockOverflow {}
-  @timers.push(Timer { due, job }, fires_before)
+  @timers.push(Timer { due: @since_epoch + span, job }, fires_before)
 }
 
 fn Host.pop_due_timer(edit self) -> JobId? {
   claim if result is some(id) { @is_in_hand(id) }
 
-  if @timers.peek()?.due == @now { @timers.pop(fires_before)?.job } else { none }
+  if @timers.peek()?.due == @since_epoch { @timers.pop(fires_before)?.job } else { none }
 }
 
 // Adds a submission's next test to the arrivals, unless it has no more to run.
-fn Host.await_next_test(edit self, id: JobId, time: Size) {
+fn Host.await_next_test(edit self, id: JobId, time: LongTime) {
   proved require @places(id) == 0 and @arrival_of(id) == time and @jobs[id] is none
 
   terms = @cards[id].next_terms(@script, id) else return
@@ -168,9 +184,9 @@ fn Host.await_next_test(edit self, id: JobId, time: Size) {
 }
 
 // Sets aside each test's whole memory limit, so that no allocation can fail for want of it.
-fn Host.admit(edit self, observe: fn(Size, TestId, Event)) {
+fn Host.admit(edit self, observe: fn(LongTime, TestId, Event)) {
   while @not_started.peek() is some(Arrival { time, job: id, memory }) {
-    if time > @now or memory > @free_memory { return }
+    if time > @now() or memory > @free_memory { return }
 
     @not_started.pop(arrives_before)
     prove @places(id) == 0
@@ -179,8 +195,8 @@ fn Host.admit(edit self, observe: fn(Size, TestId, Event)) {
     @free_memory -= memory
     terms = @cards[id].next_terms(@script, id) else panic("a skipped test doesn't arrive")
     test = @cards[id].outcomes.size
-    @jobs[id] = Box.of(Job(@script, TestId { submission: id, test }, terms, @now - time))
-    observe(@now, @job(id).test, :started)
+    @jobs[id] = Box.of(Job(@script, TestId { submission: id, test }, terms, @now() - time))
+    observe(@now(), @job(id).test, :started)
     takes_no_time = @job(id).owed.span == 0
     @schedule(id, observe)
 
@@ -190,8 +206,8 @@ fn Host.admit(edit self, observe: fn(Size, TestId, Event)) {
 }
 
 // Nobody starts a turn before the head of the queue, so narrow families can't starve a wide one.
-fn Host.grant_cores(edit self, observe: fn(Size, TestId, Event)) {
-  (now, slice) = (@now, @script.machine.slice)
+fn Host.grant_cores(edit self, observe: fn(LongTime, TestId, Event)) {
+  (now, slice) = (@now(), @script.machine.slice)
   while @run_queue.first() is some(id) and @job(id).owed.cores <= @free_cores {
     @run_queue.pop_front()
     prove @places(id) == 0 and @accounted_until(id) == @job(id).queued_at
@@ -202,16 +218,16 @@ fn Host.grant_cores(edit self, observe: fn(Size, TestId, Event)) {
   }
 }
 
-fn Host.schedule(edit self, id: JobId, observe: fn(Size, TestId, Event)) {
+fn Host.schedule(edit self, id: JobId, observe: fn(LongTime, TestId, Event)) {
   proved require @is_in_hand(id)
 
   job = @job(id)
   cores = job.owed.cores
   if cores == 0 or (job.turn_left > 0 and cores <= @free_cores) { return @serve(id) }
 
-  @job(id).start_waiting(@now)
+  @job(id).start_waiting(@now())
   @run_queue.push_back(id)
-  observe(@now, @job(id).test, :queued(cores))
+  observe(@now(), @job(id).test, :queued(cores))
 }
 
 fn Host.serve(edit self, id: JobId) {
@@ -221,10 +237,10 @@ fn Host.serve(edit self, id: JobId) {
   @set_timer(id, @job(id).book())
 }
 
-fn Host.fire(edit self, id: JobId, observe: fn(Size, TestId, Event)) {
+fn Host.fire(edit self, id: JobId, observe: fn(LongTime, TestId, Event)) {
   proved require @is_in_hand(id)
 
-  (now, script, test) = (@now, @script, @job(id).test)
+  (now, script, test) = (@now(), @script, @job(id).test)
   @free_cores += @job(id).owed.cores
   @job(id).advance(script.code, event => observe(now, test, event))
   if @job(id).is_gone() {
@@ -239,9 +255,9 @@ fn Host.retire(edit self, id: JobId) {
   proved require @is_in_hand(id)
 
   arrival = @script.submissions[id].arrival + @cards[id].wall
-  outcome = @job(id).outcome(@now - arrival)
+  outcome = @job(id).outcome(@now() - arrival)
   @free_memory += outcome.meter.limits.memory
   @jobs[id] = none
   @cards[id].record(outcome)
-  @await_next_test(id, @now)
+  @await_next_test(id, @now())
 }

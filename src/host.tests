@@ -75,7 +75,7 @@ test "in its own turn, a family takes an idle core ahead of one that's waiting f
 test "a runaway is frozen first, and gives up its core while it's removed" {
   text = "machine cores=1; program bomb; forever; spawn bomb; end; end; limits processes=2;"
     + "submit a bomb; submit b bomb"
-  var events = List<(Size, Event)>()
+  var events = List<(LongTime, Event)>()
   outcomes = run(parse(text.replace(";", "\n")), (now, id, event) => {
     if id.submission == 0 { events.push((now, event)) }
   }).flat_map(card => card.outcomes)
@@ -87,10 +87,10 @@ test "a runaway is frozen first, and gives up its core while it's removed" {
   expect outcomes[1].delays == Delays { core_wait: 2, cleanup: 20 }
 }
 
-test "a run that outlasts the clock fails" {
+test "a queue for memory can last for millennia" {
   setup = "machine memory=256MiB; limits elapsed=1100000000s; program p; sleep 1100000000s; end"
   queue = List.filled_by(70, index => "submit s{index} p").join(";")
-  expect run_lines("{setup}; {queue}") fails ClockOverflow {}
+  expect run_lines("{setup}; {queue}")[69].delays.memory_wait == 69 * 1_100_000_000_000_011
 }
 
 fn verdict(outcome: Outcome) -> Text { outcome.meter.breach?.limit_name() else "finished" }
@@ -201,6 +201,16 @@ test "and on deep nests of timed loops, most of which run to their end" {
   outcomes = List.filled_by(1000, seed => compare_with_model(random_nest(seed)))
   for test in 0..2 {
     expect outcomes.count(tests => tests[test].meter.breach is none) > 500
+  }
+}
+
+test "and when a new epoch starts among runs, sleeps and waits" {
+  for seed in 0..500 {
+    world = random_timed_world(seed)
+    var late = copy world
+    last_arrival = world.entries.map(entry => entry.arrival).max() else 0
+    for edit entry in late.entries { entry.arrival += max_amount - last_arrival }
+    expect run_world(late) == compare_with_model(world)
   }
 }
 

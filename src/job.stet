@@ -5,6 +5,7 @@ import ./family { Call, Census, Demand, Family, History, Terms }
 import ./meter { Breach, Meter }
 import ./process { Pid }
 import ./script { Script, TestId }
+import ./units { LongTime }
 
 const reap_microseconds = 10
 
@@ -12,12 +13,12 @@ const reap_microseconds = 10
 pub type JobId = Size
 
 // Wall time that's the host's doing. None of it is charged to the submission.
-pub data Delays { memory_wait: Size = 0, core_wait: Size = 0, cleanup: Size = 0 }
+pub data Delays { memory_wait: LongTime = 0, core_wait: LongTime = 0, cleanup: LongTime = 0 }
 
 pub type Outcome {
   pub readonly meter: Meter,
   pub readonly history: History,
-  pub readonly wall: Size,  // From the submission's arrival until its last process was gone.
+  pub readonly wall: LongTime,  // From the submission's arrival until its last process was gone.
   pub readonly delays: Delays,
   pub readonly frozen: Census?,
   pub readonly left: Census,
@@ -42,7 +43,7 @@ pub type Job {
   // What the family will still need for its next step, when its timer fires.
   pub readonly owed: Demand,
   pub readonly turn_left: Size = 0,
-  pub readonly queued_at: Size = 0,
+  pub readonly queued_at: LongTime = 0,
   pub readonly delays: Delays,
   frozen: Census? = none,
   pub readonly setup: ProofOnly<Setup?>,
@@ -97,7 +98,7 @@ pub proof fn fair_outcomes_agree(setup: Setup?, a: Outcome, b: Outcome) {
   claim a.agrees_with(b)
 }
 
-pub fn Job.new(script: Script, test: TestId, terms: Terms, memory_wait: Size) -> Job {
+pub fn Job.new(script: Script, test: TestId, terms: Terms, memory_wait: LongTime) -> Job {
   claim identical(result.setup, setup_of(script, test.submission, terms))
   claim result.age() == memory_wait and result.delays == Delays { memory_wait }
 
@@ -110,9 +111,9 @@ pub fn Job.new(script: Script, test: TestId, terms: Terms, memory_wait: Size) ->
 
 pub fn Job.is_gone(self) -> Bool { @family.is_gone() }
 
-pub fn Job.start_waiting(edit self, now: Size) { @queued_at = now }
+pub fn Job.start_waiting(edit self, now: LongTime) { @queued_at = now }
 
-pub fn Job.start_turn(edit self, now: Size, slice: Size) {
+pub fn Job.start_turn(edit self, now: LongTime, slice: Size) {
   // The whole wait is counted as a delay, and none of it is charged.
   claim @delays == Delays { ..old @delays, core_wait: old @delays.core_wait + now - @queued_at }
   claim identical(@family, old @family) and @owed == old @owed
@@ -170,7 +171,7 @@ fn next_demand(family: Family) -> Demand {
   if family.is_frozen() { Demand { cores: 0, span: reap_microseconds } } else { family.demand() }
 }
 
-pub fn Job.outcome(self, wall: Size) -> Outcome {
+pub fn Job.outcome(self, wall: LongTime) -> Outcome {
   require @is_gone()
   proved require wall == @age()
   claim result.is_fair(@setup) and result.wall == wall and result.delays == @delays

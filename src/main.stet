@@ -1,7 +1,7 @@
 import cli
 import io
 import system
-import ./host { ClockOverflow }
+import ./host
 import ./line { Mistake }
 import ./report
 import ./script { NoSuchSubmission, NothingSubmitted, parse }
@@ -48,7 +48,6 @@ fn main() -> u8 {
     return match failure {
       Mistake(mistake) => complain(1, "line {mistake.line}: {mistake.message}")
       NothingSubmitted(_) => complain(1, "the script has no submission")
-      ClockOverflow(_) => complain(1, "the script runs for over 2,000 simulated years")
       NoSuchSubmission(missing) => complain(2, "there's no submission named '{missing.name}'")
       io.Error(error) => complain(2, "{error}")
       OutputLost(lost) => complain(3, "the output is incomplete: {lost.cause}")

@@ -27,15 +27,6 @@ test "a script that can't be run gives no verdicts" with scenarios {
   })
 }
 
-test "a run that outlasts the clock gives no verdicts" with scenarios {
-  setup = "machine memory=256MiB\nlimits elapsed=1100000000s\nprogram p\nsleep 1100000000s\nend\n"
-  queue = List.filled_by(70, index => "submit s{index} p\n").join("")
-  stderr = "verdicts: the script runs for over 2,000 simulated years\n"
-  with_tool(() => {
-    expect run_command("", input: setup + queue) == CommandResult { exit_code: 1, stderr }
-  })
-}
-
 test "a damaged script is refused or runs to its end" (position: u16, new_byte: u8?) {
   var input = copy each(interview, crowded_suite.bytes)
   index = Int(position) % input.size

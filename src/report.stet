@@ -5,7 +5,7 @@ import ./meter { Breach, Resource }
 import ./scorecard { Scorecard }
 import ./script { Script, TestId }
 import ./suite { Suite }
-import ./units { Amount, format_time }
+import ./units { Amount, LongTime, format_time }
 
 // Prints a submission's report: a summary if it has a suite, and then a block for each test.
 pub fn write<E>(script: Script, id: JobId, card: Scorecard, print: fn([u8]) fails E) {
@@ -53,7 +53,7 @@ fn first_stop(suite: Suite, card: Scorecard) -> Text {
   ""
 }
 
-fn summed_time(sum: i128, total: Amount?) -> Text {
+fn summed_time(sum: LongTime, total: Amount?) -> Text {
   if total is some(limit) { "{format_time(sum)} of {format_time(limit)}" } else { format_time(sum) }
 }
 
@@ -119,16 +119,16 @@ fn usage(outcome: Outcome, resource: Resource) -> Text {
   "{used} of {limit}{if resource is :memory | :processes { " at the peak" } else { "" }}"
 }
 
-fn wall_time(wall: Size, elapsed: Size, delays: Delays) -> Text {
+fn wall_time(wall: LongTime, elapsed: LongTime, delays: Delays) -> Text {
   proved require wall == elapsed + delays.memory_wait + delays.core_wait + delays.cleanup
 
   terms = wall_parts(elapsed, delays).map(part => "{format_time(part.time)} {part.reason}")
   "{format_time(wall)} = {terms.join(" + ")}"
 }
 
-data WallPart { time: Size, reason: Text }
+data WallPart { time: LongTime, reason: Text }
 
-fn wall_parts(elapsed: Size, delays: Delays) -> List<WallPart> {
+fn wall_parts(elapsed: LongTime, delays: Delays) -> List<WallPart> {
   claim result.sum(each => each.time)
     == elapsed + delays.memory_wait + delays.core_wait + delays.cleanup
 

@@ -4,12 +4,13 @@ import ./family { Terms }
 import ./job { Delays, JobId, Outcome }
 import ./meter { Budget, Budgets }
 import ./script { Script }
+import ./units { LongTime }
 
 pub type Scorecard {
   pub readonly outcomes: List<Outcome> = [],  // In the suite's order. A skipped test has none.
-  pub readonly cpu: i128 = 0,  // On many cores, this can be far more than the wall clock holds.
-  pub readonly elapsed: Size = 0,
-  pub readonly wall: Size = 0,
+  pub readonly cpu: LongTime = 0,
+  pub readonly elapsed: LongTime = 0,
+  pub readonly wall: LongTime = 0,
   pub readonly delays: Delays = Delays {},
 }
   claim @cpu == cpu_of(@outcomes) and @elapsed == elapsed_of(@outcomes)
@@ -48,7 +49,7 @@ pub fn Scorecard.next_terms(self, script: Script, id: JobId) -> Terms? {
   Terms { allowance: test.allowance(script.submissions[id].allowance), n: test.n, budgets }
 }
 
-fn budget(limit: Size, spent: i128) -> Budget? {
+fn budget(limit: Size, spent: LongTime) -> Budget? {
   if spent > limit { none } else { Budget { limit, spent: Size(spent) } }
 }
 

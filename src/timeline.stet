@@ -2,11 +2,12 @@
 import ./code { Action, Code }
 import ./job { Event }
 import ./script { Script, TestId }
-import ./units { Unit, format_time, page_bytes }
+import ./units { LongTime, Unit, format_time, page_bytes }
 
-pub fn line(script: Script, now: Size, id: TestId, event: Event) -> Text {
-  seconds = "{now / 1_000_000}.{(now % 1_000_000).zero_pad(6)}"
-  "{seconds} {script.name_of(id)}: {describe_event(script.code, event)}"
+pub fn line(script: Script, now: LongTime, id: TestId, event: Event) -> Text {
+  seconds = now / 1_000_000
+  microseconds = Int(now - seconds * 1_000_000)
+  "{seconds}.{microseconds.zero_pad(6)} {script.name_of(id)}: {describe_event(script.code, event)}"
 }
 
 fn describe_event(code: Code, event: Event) -> Text {

@@ -8,6 +8,11 @@ pub const page_bytes = 4096
 pub type Amount = Int where 0 <= it <= max_amount
 pub type Positive = Int where 1 <= it <= max_amount
 
+// Microseconds on the host's clock, or summed over tests. No limit bounds these, and 8,192 of the
+// longest sleeps would overflow an Int. Each timer adds about max_amount at most, so it would take
+// some 2^77 of them to overflow this.
+pub type LongTime = i128 where it >= 0
+
 pub table Unit | example: Str {
   microseconds | "a time such as 250us, 10ms or 1.5s"
   bytes        | "a size such as 80B, 4KiB, 1.5MiB or 2GiB"
