@@ -82,6 +82,7 @@ test "--trace shows every kind of call, and a wait for a core" with scenarios {
     0.001502 ana: process 1 asks to print 3B
     0.001503 ana: process 1 frees its memory
     0.001504 ana: process 1 sleeps for 2s
+    0.001504 ana: now has 0 cores
     2.001504 ana: process 1 exits
     2.001504 ana: gone
 
@@ -1037,4 +1038,106 @@ test "or a suite, and the waits that its summary adds up" {
   expect walls[1 + lengths.size]
     == "{format_time(wall)} = {format_time(elapsed)} elapsed"
       + " + {format_time(wall - elapsed - cleanup)} {reason} + {format_time(cleanup)} cleanup"
+}
+
+test "--trace shows the cores that a family takes and gives up in its turn" with scenarios {
+  script = "program p; repeat 3; spawn w; end; compute 5ms; end;"
+    + "program w; compute 5ms; end; submit a p cores=4"
+  expected = """
+    0.000000 a: started
+    0.000000 a: needs 1 core
+    0.000000 a: gets 1 core
+    0.000001 a: process 1 asks to spawn w
+    0.000001 a: now has 2 cores
+    0.000002 a: process 1 asks to spawn w
+    0.000002 a: now has 3 cores
+    0.000003 a: process 1 asks to spawn w
+    0.000003 a: now has 4 cores
+    0.005001 a: process 2 has computed for 5ms
+    0.005001 a: process 2 exits
+    0.005001 a: now has 3 cores
+    0.005002 a: process 3 has computed for 5ms
+    0.005002 a: process 3 exits
+    0.005002 a: now has 2 cores
+    0.005003 a: process 1 has computed for 5ms
+    0.005003 a: process 1 exits
+    0.005003 a: process 4 has computed for 5ms
+    0.005003 a: process 4 exits
+    0.005003 a: gone
+
+    a: finished within its limits
+      cpu        20.003ms of 1s
+      elapsed    5.003ms of 5s
+      memory     0B of 256MiB at the peak
+      processes  4 of 32 at the peak
+      output     0B of 1MiB
+      family     4 started, 4 exited after using 20.003ms of cpu
+      wall       5.003ms = 5.003ms elapsed
+      left       0 processes, 0 pages, 0 timers
+
+    """
+
+  expect_output("--trace", script.replace(";", "\n"), expected)
+}
+
+test "but not where `needs`, `gets`, `frozen` or `gone` already says so" with scenarios {
+  script = "machine cores=2; program p; spawn w; sleep 1ms; compute 2ms; wait; sleep 1ms; spawn w;"
+    + "compute 2ms; end; program w; compute 4ms; end; program q; compute 2ms; end;"
+    + "submit a p cores=2 cpu=8ms; submit b q at=4500us"
+  expected = """
+    0.000000 a: started
+    0.000000 a: needs 1 core
+    0.000000 a: gets 1 core
+    0.000001 a: process 1 asks to spawn w
+    0.000001 a: now has 2 cores
+    0.000002 a: process 1 sleeps for 1ms
+    0.000002 a: now has 1 core
+    0.001002 a: now has 2 cores
+    0.003002 a: process 1 has computed for 2ms
+    0.003003 a: process 1 waits for its children
+    0.003003 a: now has 1 core
+    0.004001 a: process 2 has computed for 4ms
+    0.004001 a: process 2 exits
+    0.004002 a: process 1 sleeps for 1ms
+    0.004002 a: now has 0 cores
+    0.004500 b: started
+    0.004500 b: needs 1 core
+    0.004500 b: gets 1 core
+    0.005002 a: needs 1 core
+    0.005002 a: gets 1 core
+    0.005003 a: process 1 asks to spawn w
+    0.005003 a: needs 2 cores
+    0.006500 b: process 1 has computed for 2ms
+    0.006500 b: process 1 exits
+    0.006500 b: gone
+    0.006500 a: gets 2 cores
+    0.007498 a: frozen by the cpu limit
+    0.007508 a: process 1 is removed
+    0.007518 a: process 3 is removed
+    0.007518 a: gone
+
+    a: stopped by the cpu limit of 8ms: the total reached 8.001ms
+      cpu        8.001ms of 8ms
+      elapsed    6.001ms of 5s
+      memory     0B of 256MiB at the peak
+      processes  2 of 32 at the peak
+      output     0B of 1MiB
+      family     3 started, 1 exited after using 4ms of cpu
+      wall       7.518ms = 6.001ms elapsed + 1.497ms waiting for a core + 20us cleanup
+      frozen     2 processes, 0 pages, 2 timers
+      left       0 processes, 0 pages, 0 timers
+
+    b: finished within its limits
+      cpu        2ms of 1s
+      elapsed    2ms of 5s
+      memory     0B of 256MiB at the peak
+      processes  1 of 32 at the peak
+      output     0B of 1MiB
+      family     1 started, 1 exited after using 2ms of cpu
+      wall       2ms = 2ms elapsed
+      left       0 processes, 0 pages, 0 timers
+
+    """
+
+  expect_output("--trace", script.replace(";", "\n"), expected)
 }
