@@ -82,6 +82,8 @@ pub type Run {
   pub readonly memory_wait: Int = 0,
   pub readonly core_wait: Int = 0,
   pub readonly cleanup: Int = 0,
+  // Each microsecond in which it held any cores, and how many.
+  pub readonly holdings: List<(Int, Int)> = [],
 }
 
 pub fn Run.cpu(self) -> Int { @all.sum(process => process.cpu) }
@@ -279,6 +281,8 @@ fn Host.grant(edit self) {
 }
 
 fn Host.tick_active(edit self, id: Int) {
+  held = @runs[id].held
+  if held > 0 { @runs[id].holdings.push((@now - 1, held)) }
   @runs[id].held = 0
   free_cores = @free_cores()
   (cpu_sum, elapsed_sum) = @sums(id)
