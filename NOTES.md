@@ -26,6 +26,8 @@
     that it has.
 13. How a script's lines end never changes its answer.
 14. Every submission in an accepted script gets its verdict, however long the others last.
+15. My trace's cores, multiplied by how long I held them, add up to exactly the processor time that
+    I'm charged.
 
 ## Other rules
 - A family gets all the cores that it needs or none. While it has none its clock stops, sleeps included.

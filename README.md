@@ -110,6 +110,27 @@ before is gone, and waits for memory and cores as a submission does. The report 
 Each test then has its own report, under a name such as `cai/large`, or the line `cai/huge: skipped`.
 `--trace` uses those names too, and `--alone cai` runs the whole suite.
 
+## The trace
+
+`--trace` shows how many cores a family holds at every moment, so anyone can check its charge. This
+one held one core for 1us and two for 5ms, and is charged 10.001ms:
+
+    0.000000 ana: started
+    0.000000 ana: needs 1 core
+    0.000000 ana: gets 1 core
+    0.000001 ana: process 1 asks to spawn worker
+    0.000001 ana: now has 2 cores
+    0.005001 ana: process 1 has computed for 5ms
+    0.005001 ana: process 1 exits
+    0.005001 ana: process 2 has computed for 5ms
+    0.005001 ana: process 2 exits
+    0.005001 ana: gone
+
+`gets` begins a turn, and after `needs`, `frozen` or `gone` the family holds none. `now has` shows
+every other rise or fall, down to `now has 0 cores` when nothing is left running. It comes straight
+after that moment's lines about the family's processes, and only if the moment ends with another
+number than it began with.
+
 ## How it stays fair
 
 Each family has its own clock (src/family.stet). It asks the host (src/host.stet) for some cores for

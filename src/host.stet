@@ -198,7 +198,7 @@ fn Host.admit(edit self, observe: fn(LongTime, TestId, Event)) {
     @jobs[id] = Box.of(Job(@script, TestId { submission: id, test }, terms, @now() - time))
     observe(@now(), @job(id).test, :started)
     takes_no_time = @job(id).owed.span == 0
-    @schedule(id, observe)
+    @schedule(id, 0, observe)
 
     // Let such a test end first, since the next one arrives now too, ahead of later submissions.
     if takes_no_time and test + 1 < @script.suite_of(id).tests.size { return }
@@ -218,12 +218,17 @@ fn Host.grant_cores(edit self, observe: fn(LongTime, TestId, Event)) {
   }
 }
 
-fn Host.schedule(edit self, id: JobId, observe: fn(LongTime, TestId, Event)) {
+// `held` is how many cores the job had until this moment. Its next timer is at a later one, so each
+// moment has at most one change to report.
+fn Host.schedule(edit self, id: JobId, held: Size, observe: fn(LongTime, TestId, Event)) {
   proved require @is_in_hand(id)
 
   job = @job(id)
   cores = job.owed.cores
-  if cores == 0 or (job.turn_left > 0 and cores <= @free_cores) { return @serve(id) }
+  if cores == 0 or (job.turn_left > 0 and cores <= @free_cores) {
+    if cores != held and not job.is_frozen() { observe(@now(), job.test, :holds(cores)) }
+    return @serve(id)
+  }
 
   @job(id).start_waiting(@now())
   @run_queue.push_back(id)
@@ -241,13 +246,14 @@ fn Host.fire(edit self, id: JobId, observe: fn(LongTime, TestId, Event)) {
   proved require @is_in_hand(id)
 
   (now, script, test) = (@now(), @script, @job(id).test)
-  @free_cores += @job(id).owed.cores
+  held = @job(id).owed.cores
+  @free_cores += held
   @job(id).advance(script.code, event => observe(now, test, event))
   if @job(id).is_gone() {
     @retire(id)
     observe(now, test, :gone)
   } else {
-    @schedule(id, observe)
+    @schedule(id, held, observe)
   }
 }
 

@@ -32,6 +32,7 @@ pub type Event =
   | started
   | queued(cores: Size)
   | granted(cores: Size)
+  | holds(cores: Size)  // A change in its cores that no other event tells of.
   | called(Call)
   | frozen(Breach)
   | reaped(Pid)
@@ -108,6 +109,8 @@ pub fn Job.new(script: Script, test: TestId, terms: Terms, memory_wait: LongTime
   spec setup = setup_of(script, id, terms)
   Job { test, owed: family.demand(), family, delays, setup: proof_only(setup) }
 }
+
+pub fn Job.is_frozen(self) -> Bool { @family.is_frozen() }
 
 pub fn Job.is_gone(self) -> Bool { @family.is_gone() }
 

@@ -15,6 +15,7 @@ fn describe_event(code: Code, event: Event) -> Text {
     :started => "started"
     :queued(cores) => "needs {cores.with_noun("core", "cores")}"
     :granted(cores) => "gets {cores.with_noun("core", "cores")}"
+    :holds(cores) => "now has {cores.with_noun("core", "cores")}"
     :called(call) => "process {call.pid} {describe_action(code, call.action)}"
     :frozen(breach) => "frozen by the {breach.limit_name()} limit"
     :reaped(pid) => "process {pid} is removed"
