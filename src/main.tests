@@ -1141,3 +1141,20 @@ test "but not where `needs`, `gets`, `frozen` or `gone` already says so" with sc
 
   expect_output("--trace", script.replace(";", "\n"), expected)
 }
+
+test "a refused amount is told what's wrong with it" with scenarios {
+  (step, limit, message) = each(
+    ("allocate 1.2GiB", "", "line 2: '1.2GiB' isn't a whole number of bytes"),
+    ("compute 0.5us", "", "line 2: '0.5us' isn't a whole number of microseconds"),
+    (
+      "compute 1ms",
+      "cpu=1.0000000000000000000s",
+      "line 4: '1.0000000000000000000s' has over 18 decimal places",
+    ),
+  )
+
+  with_tool(() => {
+    expect run_command("", input: "program p\n{step}\nend\nsubmit ana p {limit}\n")
+      == CommandResult { exit_code: 1, stderr: "verdicts: {message}\n" }
+  })
+}

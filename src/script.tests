@@ -159,7 +159,7 @@ test "a mistake in a timed loop is explained, with its line" {
     ("repeat for 0ms; wait; end", 2, "expected more than zero, but found '0ms'"),
     ("repeat for 5; wait; end", 2, "{not_a_time} '5'"),
     ("repeat for n; wait; end", 2, "{not_a_time} 'n'"),
-    ("repeat for 0.5us; wait; end", 2, "{not_a_time} '0.5us'"),
+    ("repeat for 0.5us; wait; end", 2, "'0.5us' isn't a whole number of microseconds"),
     ("repeat for 1ms; end", 3, "a loop can't be empty"),
     ("forever; repeat for 1ms; repeat for 1ms; end; end; end", 5, "a loop can't be empty"),
     ("repeat for 1ms; repeat for 1ms; wait", 2, "this block has no 'end'"),
