@@ -1,5 +1,6 @@
 import random { Rng }
 import ./meter { Amounts }
+import ./units { Unit }
 import ./worlds { random_timed_world, script_text }
 
 test "a submission takes the limits above it, and then its own" {
@@ -166,6 +167,108 @@ test "a mistake in a timed loop is explained, with its line" {
   )
 
   expect_mistake("program p; {text}; end".replace(";", "\n"), line, message)
+}
+
+// Every place for a time or a size, as a script whose last line ends just before it.
+const time_places: List<Text> = [
+  "machine slice=",
+  "limits cpu=",
+  "limits elapsed=",
+  "submit a p at=",
+  "submit a p cpu=",
+  "submit a p elapsed=",
+  "suite s total-cpu=",
+  "suite s total-elapsed=",
+  "suite s\ntest t cpu=",
+  "suite s\ntest t elapsed=",
+  "program p\ncompute ",
+  "program p\nsleep ",
+  "program p\nrepeat for ",
+]
+
+const size_places: List<Text> = [
+  "machine memory=",
+  "limits memory=",
+  "limits output=",
+  "submit a p memory=",
+  "submit a p output=",
+  "suite s\ntest t memory=",
+  "suite s\ntest t output=",
+  "program p\nallocate ",
+  "program p\nprint ",
+]
+
+// Multiplies the decimal places as on paper, and sees whether they all come to 0.
+fn comes_out_whole(decimals: Str, factor: Int) -> Bool {
+  var carry = 0
+  for digit in reverse decimals.bytes {
+    product = Int(digit - '0') * factor + carry
+    if product % 10 != 0 { return false }
+    carry = product / 10
+  }
+
+  true
+}
+
+test "any time or size that's too fine is told why, wherever it stands" {
+  (suffix, factor) = each(
+    ("us", 1),
+    ("ms", 1000),
+    ("s", 1_000_000),
+    ("B", 1),
+    ("KiB", 1 << 10),
+    ("MiB", 1 << 20),
+    ("GiB", 1 << 30),
+  )
+
+  (places, unit) = if suffix.ends_with("B") {
+    (size_places, "bytes")
+  } else {
+    (time_places, "microseconds")
+  }
+
+  var rng = random.new(factor)
+  for size in 1..=25 {
+    for figures in 0..=size {
+      decimals = List.filled_by(figures, _ => "{rng.below(10)}").join("").pad_end(size, '0')
+      word = "{"9".repeat(1 + rng.below(25))}.{decimals}{suffix}"
+      if size <= 18 and comes_out_whole(decimals, factor) {
+        expect Line(1, "")
+            .amount("0.{decimals}{suffix}", Unit.from_name(unit) else panic("no unit"))
+          <= factor
+        continue
+      }
+
+      reason = if size > 18 {
+        "has over 18 decimal places"
+      } else {
+        "isn't a whole number of {unit}"
+      }
+
+      for place in places {
+        expect_mistake(place + word, place.lines().size, "'{word}' {reason}")
+      }
+    }
+  }
+}
+
+test "any other bad amount is told what's expected" {
+  a_size = "a size such as 80B, 4KiB, 1.5MiB or 2GiB, up to 1048576GiB"
+  a_count = "a whole number, up to 1125899906842624"
+  zeros = "0".repeat(19)
+  (step, word, expected) = each(
+    ("print", "1048576.5GiB", a_size),
+    ("print", "{"9".repeat(20)}B", a_size),
+    ("print", "0.5us", a_size),
+    ("print", ".5B", a_size),
+    ("print", "1.B", a_size),
+    ("print", "1.{zeros}.5B", a_size),
+    ("print", "1.{zeros}GB", a_size),
+    ("repeat", "1.5", a_count),
+    ("repeat", "1.{zeros}", a_count),
+  )
+
+  expect_mistake("program p\n{step} {word}", 2, "expected {expected}, but found '{word}'")
 }
 
 test "a suite needs its end" {
