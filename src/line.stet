@@ -1,5 +1,5 @@
 // One line of a script, split into words, and the mistakes that can be found in it.
-import ./units { Amount, Positive, Unit, max_amount }
+import ./units { Amount, Positive, Unit, max_amount, max_decimal_places }
 
 pub data Mistake { line: Size, message: Text }
 
@@ -13,9 +13,14 @@ pub fn Line.new(number: Size, text: Str) -> Line {
 pub fn Line.mistake(self, take message: Text) -> Mistake { Mistake { line: @number, message } }
 
 pub fn Line.amount(self, word: Str, unit: Unit) -> Amount {
-  unit.parse(word) else fail @mistake(
-    "expected {unit.example}, up to {unit.format(max_amount)}, but found '{word}'"
-  )
+  unit.parse(word) catch refusal {
+    fail @mistake(match (unit, refusal) {
+      (:count, _) | (_, :malformed | :too_large) =>
+        "expected {unit.example}, up to {unit.format(max_amount)}, but found '{word}'"
+      (_, :too_many_places) => "'{word}' has over {max_decimal_places} decimal places"
+      (_, :not_whole) => "'{word}' isn't a whole number of {unit.name}"
+    })
+  }
 }
 
 pub fn Line.positive(self, word: Str, unit: Unit) -> Positive {

@@ -33,20 +33,31 @@ table scale(unit: Unit, suffix: Str) -> Int? {
 
 const number_chars = ascii_set("0123456789.")
 
-// Returns none unless the word comes to a whole number of this unit, in Amount's range.
-pub fn Unit.parse(self, word: Str) -> Amount? {
-  number_end = word.skip(0, number_chars)
-  factor = i128(try scale(self, word[number_end..]))
-  (whole, decimals) = word[..number_end].cut('.')
-  var amount = factor * (try whole.parse_digits(10))
-  if decimals is some(digits) {
-    numerator = factor * (try digits.parse_digits(10))
-    denominator = try 10.checked_pow(digits.size)
-    if numerator % denominator != 0 { return none }
-    amount += numerator / denominator
-  }
+pub const max_decimal_places = 18
 
-  Amount.of(amount)
+// Why a word isn't an amount. If several apply, it's the first.
+pub type Refusal = malformed | too_many_places | not_whole | too_large
+
+pub fn Unit.parse(self, word: Str) -> Amount {
+  number_end = word.skip(0, number_chars)
+  factor = i128(scale(self, word[number_end..]) else fail Refusal.malformed)
+  (whole, decimals) = word[..number_end].cut('.')
+  if whole.is_empty() { fail Refusal.malformed }
+
+  fraction = if decimals is some(digits) { parse_fraction(digits, factor) } else { 0 }
+  count = whole.parse_digits(10) else fail Refusal.too_large
+  Amount.of(factor * count + fraction) else fail Refusal.too_large
+}
+
+// Returns the part of `factor` that these digits after a point stand for.
+fn parse_fraction(digits: Str, factor: i128) -> i128 {
+  if digits.is_empty() or digits.has('.') { fail Refusal.malformed }
+  if digits.size > max_decimal_places { fail Refusal.too_many_places }
+
+  numerator = factor * (digits.parse_digits(10) else panic("that many digits fit in an Int"))
+  denominator = 10.pow(digits.size)
+  if numerator % denominator != 0 { fail Refusal.not_whole }
+  numerator / denominator
 }
 
 pub fn Unit.format(self, amount: Int) -> Text {

@@ -7,14 +7,20 @@ test "amounts are read exactly" {
 }
 
 test "a time that's malformed, too fine or too long is refused" {
-  word = each("", "5", "s", "-1s", "1.s", ".5s", "1.2.3s", "1KiB", "0.5us", "1é", "1125899907s")
-  expect Unit.microseconds.parse(word) is none
+  word = each("", "5", "s", "-1s", "1.s", ".5s", "1.2.3s", "1KiB", "1é")
+  expect Unit.microseconds.parse(word) fails :malformed
+  expect Unit.microseconds.parse("0.5us") fails :not_whole
+  expect Unit.microseconds.parse("1125899907s") fails :too_large
 }
 
 test "a huge number is refused without overflow" {
   digits = "9".repeat(each(18, 19, 20, 50))
-  expect Unit.bytes.parse("{digits}GiB") is none
-  expect Unit.bytes.parse("0.{digits}GiB") is none
+  expect Unit.bytes.parse("{digits}GiB") fails :too_large
+  if digits.size == 18 {
+    expect Unit.bytes.parse("0.{digits}GiB") fails :not_whole
+  } else {
+    expect Unit.bytes.parse("0.{digits}GiB") fails :too_many_places
+  }
 }
 
 test "amounts are shown in the largest unit that keeps them exact" {
