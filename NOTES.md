@@ -1,16 +1,11 @@
 # Notes
 
 ## Open questions
-- **Does a timed loop see the time that its family waits for the host?** Not here. It goes by the
-  family's clock, as the elapsed limit does. By the wall clock a busy host would cost it passes,
-  and so change its charges, which rule 1 forbids.
-- **How far does a step take a process if it ends just as the turn does?** Here, through every loop
-  line up to the next step, since those take no time. So after an `end`, a `repeat for` just below
-  notes the time before the process queues. It could stop at the first such line instead.
+None.
 
 ## Rules that must always hold
 1. Other people's submissions never change my verdict or anything that I'm charged.
-2. Time that I spend waiting for a core never counts against my elapsed limit.
+2. Time that I spend waiting for the host's cores never counts against my elapsed limit.
 3. I'm stopped only if I cross a limit, and I'm told the first one, with the numbers that show it.
 4. Nobody escapes a limit by spawning: every descendant counts, even one that has exited.
 5. Once a family is frozen, it does nothing more and is charged nothing more.
@@ -32,7 +27,8 @@
 ## Other rules
 - A family gets all the cores that it needs or none. While it has none its clock stops, sleeps included.
 - Waiting behind your own processes counts as elapsed time, even on an idle machine.
-- An exit takes no time but needs a core. Until then, the process keeps its memory and its place.
+- An exit takes no time. It needs one of the family's own cores, and none of the host's. Until it has
+  one, the process keeps its memory and its place.
 - For the rest of its turn, a family may take idle cores that another is waiting for.
 - Using exactly a limit or a total isn't crossing it. That takes one microsecond, page, process or
   byte more.
@@ -50,10 +46,17 @@
 - A `wait` with no children keeps its core, so the process reaches the next line at once.
 - A call takes effect after its microsecond is paid for, so running out of time there comes first.
 - A refused call has no effect, even in part. The verdict gives the total that it asked for.
-- At one moment, a family's older processes act first, and submissions go in the script's order.
+- At one moment, a family's older processes act first.
+- At one moment, families that are under way ask for cores before new arrivals do, and in the script's
+  order. New arrivals ask in order of arrival, and the script's order breaks a tie.
 - The processes limit counts those alive at once, the first included. An exited one doesn't count.
 - Submissions get memory in order of arrival, and cores in order of asking, for a slice at a time.
-- A family's processes take turns on its cores in the same way, by the family's clock.
+- A family's processes take turns on its cores in the same way, by the family's clock. So the
+  machine's `slice` can change a family's verdict.
+- A timed loop goes by the family's clock, as the elapsed limit does, so it doesn't see the time that
+  its family waits for the host.
+- A step that ends just as the turn does takes its process through every loop line up to the next
+  step. So after an `end`, a `repeat for` just below notes the time before the process queues.
 - Removing a frozen process takes 10us of wall time and no core. Memory stays set aside until the last.
 - A script is refused if a submission is allowed more cores or memory than the machine has, a memory
   limit isn't whole pages, the processes limit is 0, a loop is empty, or a program's amount is 0.

@@ -139,6 +139,11 @@ put that step off. Each limit check (src/meter.stet) compares a running total wi
 one freezes the family at once, and the host then removes its processes one at a time. A
 submission's scorecard (src/scorecard.stet) adds up its tests, and tells the next one only the two sums.
 
+The wait that never counts as elapsed time is for the host's cores or memory. Queuing behind the
+family's own processes does count. They take turns of one `slice`, so `slice` can change a verdict.
+An exit needs only one of the family's own cores. At one moment, families that are under way ask for
+the host's cores before new arrivals do, whatever the order of their `submit` lines.
+
 Limit checks take constant time, and finding the next timer takes logarithmic time. A kernel call
 takes about 30 ns to simulate. A fork bomb of a million processes takes 0.4 s and 170 MB, and
 100,000 submissions that each compute for a second take 2 s. A run takes longer with more calls and

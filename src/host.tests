@@ -72,6 +72,34 @@ test "in its own turn, a family takes an idle core ahead of one that's waiting f
   expect outcomes.map(outcome => outcome.delays.core_wait) == [0, 0, 6000]
 }
 
+test "at one moment, a family that's under way asks for a core before a new arrival does" {
+  outcomes = run_lines(
+    "machine cores=1; program p; compute 20ms; end; program q; compute 5ms; end;"
+      + "submit a q at=10ms elapsed=10ms; submit b p"
+  )
+
+  expect outcomes.map(outcome => outcome.delays.core_wait) == [10_000, 0]
+}
+
+test "an exit needs none of the host's cores" {
+  outcomes = run_lines(
+    "machine cores=1; program p; sleep 1ms; end; program q; compute 20ms; end;"
+      + "submit a p; submit b q"
+  )
+
+  expect outcomes[0].wall == 1001
+}
+
+test "the slice can change a verdict" {
+  (slice, expected) = each(("10ms", "memory"), ("20ms", "finished"))
+  outcomes = run_lines(
+    "machine slice={slice}; program p; spawn w; compute 10ms; allocate 200MiB; end;"
+      + "program w; allocate 200MiB; compute 15ms; end; submit a p"
+  )
+
+  expect verdict(outcomes[0]) == expected
+}
+
 test "a runaway is frozen first, and gives up its core while it's removed" {
   text = "machine cores=1; program bomb; forever; spawn bomb; end; end; limits processes=2;"
     + "submit a bomb; submit b bomb"

@@ -1158,3 +1158,31 @@ test "a refused amount is told what's wrong with it" with scenarios {
       == CommandResult { exit_code: 1, stderr: "verdicts: {message}\n" }
   })
 }
+
+test "--trace shows a new arrival asking for a core after a family that's under way"
+    with scenarios {
+  script = "machine cores=1; program p; compute 20ms; end; program q; compute 5ms; end;"
+    + "submit a q at=10ms elapsed=10ms; submit b p"
+  expected = """
+    0.000000 b: started
+    0.000000 b: needs 1 core
+    0.000000 b: gets 1 core
+    0.010000 b: needs 1 core
+    0.010000 a: started
+    0.010000 a: needs 1 core
+    0.010000 b: gets 1 core
+    0.020000 b: process 1 has computed for 20ms
+    0.020000 b: process 1 exits
+    0.020000 b: gone
+    0.020000 a: gets 1 core
+    0.025000 a: process 1 has computed for 5ms
+    0.025000 a: process 1 exits
+    0.025000 a: gone
+
+    a: finished within its limits, and only looked slow because the host was busy
+    """
+
+  with_tool(() => {
+    expect run_command("--trace", input: script.replace(";", "\n")).stdout.starts_with(expected)
+  })
+}
