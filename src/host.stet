@@ -70,7 +70,7 @@ spec fn Host.places(self, id: Int) -> Int {
 
 // The host has taken this job from its place, and the job has accounted for all its time so far.
 spec fn Host.is_in_hand(self, id: Int) -> Bool {
-  @places(id) == 0 and @accounted_until(id) == @now()
+  @places(id) == 0 and @accounted_until(id) == @epoch + @since_epoch
 }
 
 // Runs every submission to its end, and returns their scorecards in the script's order.
@@ -161,7 +161,7 @@ fn Host.start_epoch(edit self) {
 }
 
 fn Host.set_timer(edit self, job: JobId, span: Size) {
-  proved require @places(job) == 0 and @accounted_until(job) == @now() + span
+  proved require @places(job) == 0 and @accounted_until(job) == @epoch + @since_epoch + span
 
   @timers.push(Timer { due: @since_epoch + span, job }, fires_before)
 }
@@ -190,6 +190,7 @@ fn Host.admit(edit self, observe: fn(LongTime, TestId, Event)) {
 
     @not_started.pop(arrives_before)
     prove @places(id) == 0
+    prove every arrival in @not_started.items() { arrival.job != id }
     prove every timer in @timers.items() { timer.job != id }
     prove every queued in @run_queue.items() { queued != id }
     @free_memory -= memory
