@@ -58,7 +58,8 @@ couldn't be written. A reader that goes away, as `head` does, ends it with 141.
 run at once. Times are in `us`, `ms` or `s`, and sizes in `B`, `KiB`, `MiB` or `GiB`.
 
 LF, CRLF and a lone CR each end one line, and any comment on it, in any mixture. A script with no
-submission is a mistake, whatever the options, though its other mistakes are reported first.
+submission is a mistake, whatever the options, though its other mistakes are reported first. Any
+script that's accepted gives all its verdicts, however much simulated time they take.
 
 | In a program | What it does |
 |-|-|
@@ -148,7 +149,7 @@ Limit checks take constant time, and finding the next timer takes logarithmic ti
 takes about 30 ns to simulate. A fork bomb of a million processes takes 0.4 s and 170 MB, and
 100,000 submissions that each compute for a second take 2 s. A run takes longer with more calls and
 more slices. Deeper loops add nothing, but for a logarithmic search of timed loops that end together
-(src/timing.stet). A million short tests take 3 s and up to 400 MB.
+(src/timing.stet). A million short tests take 3 s and about 400 MB.
 
 ## What's proved
 
@@ -228,7 +229,13 @@ These rules hold for every script. What's said of a submission holds for each te
   where every process has a timer. It also compares loops 20 and 500 deep. It's skipped without
   Valgrind. test/scale.sh runs families of a million, loops 300,000 deep and a suite of 200,000
   tests, under a timeout.
-- Reading scripts and wording the trace are tested by examples.
+- That a family's cores in the trace add up to its charge is tested from the trace's words, on 1,000
+  scripts and 20 crowds. On another 1,000, they're compared with the model's in every microsecond.
+- That a long run gives every verdict, with exact figures, is tested on queues and suites that last
+  over 2^64 microseconds. The host's clock has 128 bits, but it isn't proved never to overflow.
+- Line ends are tested in random mixtures on 300 scripts, and the reasons for refusing an amount on
+  random ones in every place and unit. The rest of reading scripts and wording the trace is tested by
+  examples.
 - Each `end` of a timed loop checks that the process has a note of its start, and none left over from
   the loops inside it.
 - Every run checks that the host never lends more cores or memory than it has, and gets them all back.

@@ -123,6 +123,21 @@ timeout 120 "$PROGRAM" heavy > out
 expect_line 'gus: 10000 finished, 0 stopped, 0 skipped'
 expect_line '  cpu        10000000000002.5s'
 
+# A run of over 2^64 microseconds, that begins with 20,000 sleepers. Each line ends in a lone CR.
+{
+  echo 'limits memory=4KiB elapsed=1100000000s; program nap; sleep 1000000000s; end'
+  echo 'suite ages'
+  seq -f 'test t%g' 20
+  echo 'end; suite eons'
+  seq -f 'test t%g' 20000
+  echo 'end; machine cores=20001; submit ana nap suite=eons'
+  seq -f 'submit s%g nap suite=ages' 20000
+} | tr ';\n' '\r\r' > ages
+timeout 120 "$PROGRAM" ages --trace | grep -E '^[^ ]*( ana/t20000)?: (gone|[0-9])|^  wall.* 2000' > out
+expect_line '20000000000000.020000 ana/t20000: gone'
+expect_line '  wall       20000000000000.02s = 20000000000000.02s elapsed'
+[ "$(grep -c ': 20 finished, 0 stopped, 0 skipped' out)" = 20000 ]
+
 # The largest amounts that a script can give.
 timeout 120 "$PROGRAM" > out <<'END'
 machine cores=1125899906842624 memory=1048576GiB slice=1125899906842624us
