@@ -67,5 +67,5 @@ None.
 - An amount can be at most 2^50 microseconds, bytes or times, with up to 18 decimal places. A wait, a
   summary's sums and the trace's times can be larger, and are still exact.
 - A time or a size is refused for the first that applies: its form or unit, over 18 decimal places,
-  not being whole microseconds or bytes, and being too large. A bad count always gets "expected a
-  whole number".
+  not being whole microseconds or bytes, and being too large. For any of those, a count is just
+  told that a whole number is expected.
