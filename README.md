@@ -99,9 +99,10 @@ A suite runs a submission on several tests, in order, each as a fresh family.
 
     submit cai solve suite=graphs
 
-The totals limit the sums of the tests' time, and stop the running test as its own limits do. The
-rest still run after a stopped test, unless a sum is over its total. Each test arrives when the one
-before is gone, and waits for memory and cores as a submission does. The report begins with a summary:
+The totals limit the sums of the time of every test so far, running or stopped, and stop the running
+test as its own limits do. The rest still run after a stopped test, unless a sum is over its total,
+whichever limit was named. Each test arrives when the one before is gone, keeps no memory or turn
+from it, and waits for memory and cores as a submission does. The report begins with a summary:
 
     cai: 1 finished, 1 stopped, 1 skipped; first stopped in large by the total-cpu limit
       cpu        10.002ms of 10ms
@@ -141,8 +142,9 @@ one freezes the family at once, and the host then removes its processes one at a
 submission's scorecard (src/scorecard.stet) adds up its tests, and tells the next one only the two sums.
 
 The wait that never counts as elapsed time is for the host's cores or memory. Queuing behind the
-family's own processes does count. They take turns of one `slice`, so `slice` can change a verdict.
-An exit needs only one of the family's own cores. At one moment, families that are under way ask for
+family's own processes does count. They take turns of one `slice` on the family's clock, so `slice`
+can change a verdict. An exit needs only one of the family's own cores, and until it has one, the
+process keeps its memory and its place. At one moment, families that are under way ask for
 the host's cores before new arrivals do, whatever the order of their `submit` lines.
 
 Limit checks take constant time, and finding the next timer takes logarithmic time. A kernel call
