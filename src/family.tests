@@ -1,10 +1,10 @@
+import ./harness { parse_lines }
 import ./meter { Amounts, Breach }
-import ./script
 
 // Starts the program `main`, which may spawn `child`. Their lines are separated by semicolons.
 fn start(settings: Str, main: Str, child: Str, n: Positive) -> (Family, Code) {
   text = "submit a main {settings}; program main; {main}; end; program child; {child}; end"
-  parsed = script.parse(text.replace(";", "\n"))
+  parsed = parse_lines(text)
   submission = parsed.submissions[0]
   terms = Terms { allowance: submission.allowance, n }
   (Family(parsed.code, submission.program, terms, 1000), parsed.code)

@@ -1,33 +1,25 @@
 import ./family { Census, History }
+import ./harness { outcomes_of, run_lines }
 import ./job { Delays, Outcome }
 import ./meter { Breach }
 import ./model { World }
-import ./script { parse }
 import ./worlds {
   random_crowd, random_nest, random_suite_world, random_timed_world, random_world, script_text,
   with_suites, with_timed_loops,
 }
 
-// Runs a script whose lines are separated by semicolons.
-fn score_lines(lines: Str) -> List<Scorecard> {
-  run(parse(lines.replace(";", "\n")), (_, _, _) => {})
-}
-
-// Returns the outcome of every test that ran, in the script's order.
-fn run_lines(lines: Str) -> List<Outcome> { score_lines(lines).flat_map(card => card.outcomes) }
-
 test "a crowd delays a submission far past its elapsed limit, and it still passes" {
   alone = "machine cores=1; program work; compute 30ms; end; submit a work cpu=30ms elapsed=30ms"
   crowd = List.filled_by(9, index => "submit hog{index} work").join(";")
-  quiet = run_lines(alone)[0]
-  busy = run_lines("{alone}; {crowd}")[0]
+  quiet = outcomes_of(alone)[0]
+  busy = outcomes_of("{alone}; {crowd}")[0]
   expect busy.meter == quiet.meter and busy.meter.breach is none
   expect quiet.wall == 30_000 and quiet.delays == Delays {}
   expect busy.wall == 210_000 and busy.delays == Delays { core_wait: 180_000 }
 }
 
 test "a sleeper holds no core" {
-  outcomes = run_lines(
+  outcomes = outcomes_of(
     "machine cores=1; program nap; sleep 1s; end; submit a nap; submit b nap; submit c nap at=1ms"
   )
 
@@ -36,11 +28,11 @@ test "a sleeper holds no core" {
 
 test "an empty program doesn't wait for a core" {
   programs = "program hog; compute 1s; end; program empty; end"
-  expect run_lines("machine cores=1; {programs}; submit a hog; submit b empty")[1].wall == 0
+  expect outcomes_of("machine cores=1; {programs}; submit a hog; submit b empty")[1].wall == 0
 }
 
 test "submissions wait for memory in order of arrival, and aren't charged for it" {
-  outcomes = run_lines(
+  outcomes = outcomes_of(
     "machine memory=1MiB; limits memory=1MiB; program p; allocate 1MiB; compute 999us; end;"
       + "submit late p at=2us; submit first p; submit second p at=1us"
   )
@@ -52,7 +44,7 @@ test "submissions wait for memory in order of arrival, and aren't charged for it
 }
 
 test "narrow families don't starve a wide one" {
-  outcomes = run_lines(
+  outcomes = outcomes_of(
     "machine cores=2; program hog; compute 1s; end; program half; compute 5ms; end;"
       + "program wide; spawn half; compute 5ms; end;"
       + "submit a hog; submit b hog at=5ms; submit c wide at=6ms cores=2"
@@ -62,7 +54,7 @@ test "narrow families don't starve a wide one" {
 }
 
 test "in its own turn, a family takes an idle core ahead of one that's waiting for more" {
-  outcomes = run_lines(
+  outcomes = outcomes_of(
     "machine cores=3; limits cores=2; program work; compute 5ms; end;"
       + "program late; compute 1ms; spawn work; compute 5ms; end; submit a late;"
       + "program brief; compute 2ms; end; submit b brief;"
@@ -73,7 +65,7 @@ test "in its own turn, a family takes an idle core ahead of one that's waiting f
 }
 
 test "at one moment, a family that's under way asks for a core before a new arrival does" {
-  outcomes = run_lines(
+  outcomes = outcomes_of(
     "machine cores=1; program p; compute 20ms; end; program q; compute 5ms; end;"
       + "submit a q at=10ms elapsed=10ms; submit b p"
   )
@@ -82,7 +74,7 @@ test "at one moment, a family that's under way asks for a core before a new arri
 }
 
 test "an exit needs none of the host's cores" {
-  outcomes = run_lines(
+  outcomes = outcomes_of(
     "machine cores=1; program p; sleep 1ms; end; program q; compute 20ms; end;"
       + "submit a p; submit b q"
   )
@@ -92,7 +84,7 @@ test "an exit needs none of the host's cores" {
 
 test "the slice can change a verdict" {
   (slice, expected) = each(("10ms", "memory"), ("20ms", "finished"))
-  outcomes = run_lines(
+  outcomes = outcomes_of(
     "machine slice={slice}; program p; spawn w; compute 10ms; allocate 200MiB; end;"
       + "program w; allocate 200MiB; compute 15ms; end; submit a p"
   )
@@ -103,10 +95,9 @@ test "the slice can change a verdict" {
 test "a runaway is frozen first, and gives up its core while it's removed" {
   text = "machine cores=1; program bomb; forever; spawn bomb; end; end; limits processes=2;"
     + "submit a bomb; submit b bomb"
-  var events = List<(LongTime, Event)>()
-  outcomes = run(parse(text.replace(";", "\n")), (now, id, event) => {
-    if id.submission == 0 { events.push((now, event)) }
-  }).flat_map(card => card.outcomes)
+  ran = run_lines(text, keeps_events: true)
+  outcomes = ran.outcomes()
+  events = ran.events.filter(seen => seen.test.submission == 0).map(seen => (seen.time, seen.event))
 
   breach = Breach { resource: :processes, reached: 3 }
   expect events.last_items(4)
@@ -118,7 +109,7 @@ test "a runaway is frozen first, and gives up its core while it's removed" {
 test "a queue for memory can last for millennia" {
   setup = "machine memory=256MiB; limits elapsed=1100000000s; program p; sleep 1100000000s; end"
   queue = List.filled_by(70, index => "submit s{index} p").join(";")
-  expect run_lines("{setup}; {queue}")[69].delays.memory_wait == 69 * 1_100_000_000_000_011
+  expect outcomes_of("{setup}; {queue}")[69].delays.memory_wait == 69 * 1_100_000_000_000_011
 }
 
 fn verdict(outcome: Outcome) -> Text { outcome.meter.breach?.limit_name() else "finished" }
@@ -134,7 +125,7 @@ test "tests go on after a stopped one, until a sum is over its total" {
     ("total-elapsed=0s", "total-elapsed"),
   )
 
-  outcomes = run_lines(
+  outcomes = outcomes_of(
     "program p; repeat n; compute 5us; end; end; submit a p suite=s cpu=10us;"
       + "suite s {total}; test a; test b n=3; test c; end"
   )
@@ -143,7 +134,7 @@ test "tests go on after a stopped one, until a sum is over its total" {
 }
 
 test "a later test waits for memory behind earlier arrivals, and by its submit line in a tie" {
-  outcomes = run_lines(
+  outcomes = outcomes_of(
     "machine memory=256MiB; program p; compute 10us; end; suite s; test a; test b; end;"
       + "submit above p at=10us; submit me p suite=s; submit below p at=10us; submit early p at=9us"
   )
@@ -152,7 +143,7 @@ test "a later test waits for memory behind earlier arrivals, and by its submit l
 }
 
 test "tests that take no time all go before a later submission that arrives with them" {
-  outcomes = run_lines(
+  outcomes = outcomes_of(
     "program empty; end; suite s; test a; test b; test c memory=4GiB; end; submit a empty suite=s;"
       + "program p; compute 10us; end; submit b p"
   )
@@ -160,7 +151,7 @@ test "tests that take no time all go before a later submission that arrives with
   expect outcomes.map(outcome => outcome.wall) == [0, 0, 0, 10]
 }
 
-fn run_world(world: World) -> List<Outcome> { run_lines(script_text(world)) }
+fn run_world(world: World) -> List<Outcome> { outcomes_of(script_text(world)) }
 
 fn expect_same(outcome: Outcome, plain: model.Run) {
   Outcome { meter, history, delays, .. } = outcome
@@ -245,7 +236,7 @@ test "and when a new epoch starts among runs, sleeps and waits" {
 // Reruns each submission on an idle machine that's just large enough, and returns the crowd's
 // outcomes.
 fn compare_with_lone_runs(world: World) -> List<Outcome> {
-  cards = score_lines(script_text(world))
+  cards = run_lines(script_text(world)).cards
   for id, card in cards {
     entry = world.entries[id]
     var idle = World { ..world, cores: entry.cores, memory: max(entry.memory, 1), entries: [entry] }
@@ -300,14 +291,14 @@ test "nor the passes that a timed loop makes" {
   }
 
   hogs = "machine cores=1; program hog; compute 1s; end; submit b hog; submit c hog"
-  busy = run_lines("{hogs}; program p; repeat for 900ms; compute 7ms; end; end; submit a p")[2]
+  busy = outcomes_of("{hogs}; program p; repeat for 900ms; compute 7ms; end; end; submit a p")[2]
   expect busy.meter.used.cpu == 903_000 and busy.delays.core_wait == 1_820_000
 }
 
 test "a test goes the same way without the earlier ones, given what they left of the totals" {
   for seed in 0..1000 {
     world = random_suite_world(seed)
-    for id, card in score_lines(script_text(world)) {
+    for id, card in run_lines(script_text(world)).cards {
       entry = world.entries[id]
       var suite = copy world.suites[entry.suite else continue]
       for position, outcome in card.outcomes {
@@ -327,8 +318,8 @@ test "a newcomer whose program renumbers the script only moves the line that a v
   newcomer = "program other; spawn p2; spawn p1; end"
   for seed in 0..1000 {
     text = script_text(random_world(seed))
-    renumbered = run_lines("{newcomer}; {text}; submit other other memory=4KiB cpu=50us")
-    for id, before in run_lines(text) {
+    renumbered = outcomes_of("{newcomer}; {text}; submit other other memory=4KiB cpu=50us")
+    for id, before in outcomes_of(text) {
       after = renumbered[id]
       expect after.meter == before.meter and after.frozen == before.frozen
       expect after.history == History { ..before.history, refused_call: after.history.refused_call }

@@ -1,6 +1,7 @@
 // These tests run the real main on a simulated machine.
 import random
 import server/scenarios { CommandResult, run_command, start_command }
+import ./harness { run_lines, with_line_ends }
 import ./units { format_time, max_amount }
 
 const interview: [u8] = embed "../examples/interview.txt"
@@ -90,7 +91,7 @@ test "--trace shows every kind of call, and a wait for a core" with scenarios {
     """
 
   with_tool(() => {
-    expect run_command("--trace", input: script.replace(";", "\n")).stdout.starts_with(expected)
+    expect run_command("--trace", input: with_line_ends(script)).stdout.starts_with(expected)
   })
 }
 
@@ -529,7 +530,7 @@ test "a mistake about a suite gives no verdicts" with scenarios {
   )
 
   with_tool(() => {
-    expect run_command("", input: script.replace(";", "\n"))
+    expect run_command("", input: with_line_ends(script))
       == CommandResult { exit_code: 1, stderr: "verdicts: {message}\n" }
   })
 }
@@ -907,7 +908,7 @@ test "its other mistakes come first" with scenarios {
   )
 
   with_tool(() => {
-    expect run_command("", input: script.replace(";", "\n"))
+    expect run_command("", input: with_line_ends(script))
       == CommandResult { exit_code: 1, stderr: "verdicts: {message}\n" }
   })
 }
@@ -954,7 +955,7 @@ test "a suite that lasts for millennia takes away nobody's verdict" with scenari
 
     """)
 
-  input = script.replace(";", "\n")
+  input = with_line_ends(script)
   with_tool(() => {
     expect run_command("", input: input) == CommandResult { stdout: expected }
     expect run_command("--trace", input: input).stdout
@@ -972,19 +973,11 @@ fn ages(seed: Int) -> List<Int> {
 
 // Returns each `wall` line of the reports, and each `gone` line of the trace.
 fn walls_and_ends(lines: Str) -> (List<Text>, List<Text>) {
-  script = parse(lines.replace(";", "\n"))
-  var ends = List<Text>(), printed = ""
-  cards = host.run(script, (now, id, event) => {
-    if event is :gone { ends.push(timeline.line(script, now, id, event)) }
-  })
-
-  for id, card in cards {
-    report.write(script, id, card, piece => printed.add(piece.utf8_lossy()))
-  }
-
+  ran = run_lines(lines, keeps_events: true)
+  printed = List.filled_by(ran.cards.size, id => ran.report_of(id)).join("")
   (
     printed.lines().filter_map(line => line.strip_prefix("  wall       ").map(wall => copy wall)),
-    ends,
+    ran.events.filter(seen => seen.event is :gone).map(seen => ran.trace_line(seen)),
   )
 }
 
@@ -1077,7 +1070,7 @@ test "--trace shows the cores that a family takes and gives up in its turn" with
 
     """
 
-  expect_output("--trace", script.replace(";", "\n"), expected)
+  expect_output("--trace", with_line_ends(script), expected)
 }
 
 test "but not where `needs`, `gets`, `frozen` or `gone` already says so" with scenarios {
@@ -1139,7 +1132,7 @@ test "but not where `needs`, `gets`, `frozen` or `gone` already says so" with sc
 
     """
 
-  expect_output("--trace", script.replace(";", "\n"), expected)
+  expect_output("--trace", with_line_ends(script), expected)
 }
 
 test "a refused amount is told what's wrong with it" with scenarios {
@@ -1183,6 +1176,6 @@ test "--trace shows a new arrival asking for a core after a family that's under 
     """
 
   with_tool(() => {
-    expect run_command("--trace", input: script.replace(";", "\n")).stdout.starts_with(expected)
+    expect run_command("--trace", input: with_line_ends(script)).stdout.starts_with(expected)
   })
 }

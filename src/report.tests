@@ -1,14 +1,12 @@
-import ./host
+import ./harness { run_lines }
 import ./model { Entry, Run }
-import ./script { parse }
 import ./units { Unit }
 import ./worlds { random_suite_world, random_world, script_text, step_text }
 
-// Returns the lines of the last submission's report. The script's lines are separated by
-// semicolons.
+// Returns the lines of the last submission's report.
 fn last_report(lines: Str) -> List<Text> {
-  cards = host.run(parse(lines.replace(";", "\n")), (_, _, _) => {})
-  explain("ana", cards[cards.size - 1].outcomes[0]).lines().map(line => copy line)
+  ran = run_lines(lines)
+  ran.report_of(ran.cards.size - 1).lines().map(line => copy line)
 }
 
 test "the host is blamed only when the wall time is over the elapsed limit" {
@@ -21,14 +19,14 @@ test "the host is blamed only when the wall time is over the elapsed limit" {
   )
 
   report =
-    last_report("machine cores=1; program p; compute 5ms; end; submit a p; submit b p {limits}")
+    last_report("machine cores=1; program p; compute 5ms; end; submit a p; submit ana p {limits}")
   expect report[0] == expected
   expect report.has("  wall       10ms = 5ms elapsed + 5ms waiting for a core")
 }
 
 test "a wait for memory is the host's doing too" {
   report = last_report(
-    "machine memory=256MiB; program p; compute 5ms; end; submit a p; submit b p elapsed=5ms"
+    "machine memory=256MiB; program p; compute 5ms; end; submit a p; submit ana p elapsed=5ms"
   )
 
   expect report[0].ends_with("only looked slow because the host was busy")
@@ -38,7 +36,7 @@ test "a wait for memory is the host's doing too" {
 test "slow code on a busy host is stopped, and every part of its wall time is shown" {
   report = last_report(
     "machine cores=1 memory=512MiB; program p; compute 5ms; end;"
-      + "submit a p; submit b p; submit c p at=2ms elapsed=1ms"
+      + "submit a p; submit b p; submit ana p at=2ms elapsed=1ms"
   )
 
   expect report[0] == "ana: stopped by the elapsed limit of 1ms: the total reached 1.001ms"
@@ -106,12 +104,12 @@ test "every word of a report matches the model's" {
   for seed in 0..1000 {
     world = random_world(seed)
     text = script_text(world)
-    outcomes = host.run(parse(text), (_, _, _) => {}).flat_map(card => card.outcomes)
+    ran = run_lines(text)
     for id, run in model.simulate(world) {
       // The model has no line numbers, so look in the script for the step that it refused.
-      line = outcomes[id].history.refused_call?.line else 0
+      line = ran.cards[id].outcomes[0].history.refused_call?.line else 0
       if run.refused is some((_, step)) { expect text.lines()[line - 1] == step_text(step) }
-      expect explain("ana", outcomes[id]) == model_report("ana", run, line)
+      expect ran.report_of(id) == model_report("s{id}", run, line)
     }
   }
 }
@@ -147,9 +145,9 @@ test "so does every word of a suite's" {
   for seed in 0..1000 {
     world = random_suite_world(seed)
     text = script_text(world)
-    script = parse(text)
+    ran = run_lines(text)
     all_runs = model.simulate(world)
-    for id, card in host.run(script, (_, _, _) => {}) {
+    for id, card in ran.cards {
       suite = world.entries[id].suite else continue
       runs = all_runs.filter(run => run.submission == id)
       var expected = model_summary("s{id}", world.suites[suite], runs)
@@ -161,9 +159,7 @@ test "so does every word of a suite's" {
         expected.add("\n{block}")
       }
 
-      var printed = ""
-      write(script, id, card, piece => printed.add(piece.utf8_lossy()))
-      expect printed == expected
+      expect ran.report_of(id) == expected
     }
   }
 }

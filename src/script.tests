@@ -1,4 +1,5 @@
 import random { Rng }
+import ./harness { parse_lines }
 import ./meter { Amounts }
 import ./units { Unit }
 import ./worlds { random_timed_world, script_text }
@@ -113,7 +114,7 @@ test "a test takes its submission's limits and then its own, wherever its suite 
 
 test "a suite that nobody submits to needn't fit the machine" {
   text = "suite s; test t cores=5 memory=5GiB; end; program p; end; submit a p"
-  expect parse(text.replace(";", "\n")).suites.size == 1
+  expect parse_lines(text).suites.size == 1
 }
 
 test "a mistake in a suite is explained, with its line" {
@@ -150,7 +151,7 @@ test "a mistake in a suite is explained, with its line" {
     ),
   )
 
-  expect_mistake("{text}; program p; end".replace(";", "\n"), line, message)
+  expect_mistake("{text}; program p; end", line, message)
 }
 
 test "a mistake in a timed loop is explained, with its line" {
@@ -166,7 +167,7 @@ test "a mistake in a timed loop is explained, with its line" {
     ("repeat for 1ms; repeat for 1ms; wait", 2, "this block has no 'end'"),
   )
 
-  expect_mistake("program p; {text}; end".replace(";", "\n"), line, message)
+  expect_mistake("program p; {text}; end", line, message)
 }
 
 // Every place for a time or a size, as a script whose last line ends just before it.
@@ -276,7 +277,7 @@ test "a suite needs its end" {
 }
 
 fn expect_mistake(text: Str, line: Size, message: Str) {
-  _ = parse(text) catch Mistake(mistake) {
+  _ = parse_lines(text) catch Mistake(mistake) {
     expect mistake == Mistake { line, message }
     return
   }

@@ -1,8 +1,7 @@
 // These tests read the trace's words, as a candidate would.
-import ./host
+import ./harness { run_lines }
 import ./job { Outcome }
 import ./model { World }
-import ./script { parse }
 import ./worlds { random_crowd, random_suite_world, random_timed_world, script_text }
 
 // A line of the trace, and its position there.
@@ -10,21 +9,20 @@ data Said { position: Int, time: Int, words: Text }
 
 // Returns each family's lines and outcome, in the script's order.
 fn trace_families(world: World) -> List<(List<Said>, Outcome)> {
-  script = parse(script_text(world))
-  var by_name = Map<Text, List<Said>>(), position = 0
-  cards = host.run(script, (now, id, event) => {
-    text = line(script, now, id, event)
+  ran = run_lines(script_text(world), keeps_events: true)
+  var by_name = Map<Text, List<Said>>()
+  for position, observed in ran.events {
+    text = ran.trace_line(observed)
     (head, some(words)) = text.cut_text(": ") else panic("a line names its family")
     (seconds, some(name)) = head.cut(' ') else panic("a line begins with its time")
     time = seconds.replace(".", "").to_int() else panic("the time is a number")
     by_name.get_or_insert(name, []).push(Said { position, time, words })
-    position += 1
-  })
+  }
 
   var families = List<(List<Said>, Outcome)>()
-  for submission, card in cards {
+  for submission, card in ran.cards {
     for test, outcome in card.outcomes {
-      name = script.name_of(TestId { submission, test })
+      name = ran.script.name_of(TestId { submission, test })
       families.push((by_name.get(name) else panic("every family is traced"), outcome))
     }
   }
