@@ -182,37 +182,26 @@ test "every measurement matches a model that ticks each microsecond" (seed: u32)
   _ = compare_with_model(random_timed_world(seed))
 }
 
+// Compares this many worlds with the model, and expects at least 200 verdicts of each kind.
+fn expect_model_matched(worlds: Int, verdict_kinds: Int, world_of: fn(Int) -> World) {
+  var counts = Map<Text, Int>()
+  for seed in 0..worlds {
+    for outcome in compare_with_model(world_of(seed)) { counts.increment(verdict(outcome)) }
+  }
+
+  expect counts.size == verdict_kinds and counts.all((_, count) => count >= 200)
+}
+
 test "the model is matched on hundreds of cases of each verdict" {
-  var counts = Map<Text, Int>()
-  for seed in 0..3000 {
-    for outcome in compare_with_model(random_world(seed)) {
-      counts.increment(outcome.meter.breach?.resource.name else "finished")
-    }
-  }
-
-  expect counts.size == 6 and counts.all((_, count) => count >= 200)
+  expect_model_matched(worlds: 3000, verdict_kinds: 6, random_world)
 }
 
-test "and on hundreds of each verdict of a test" {
-  var counts = Map<Text, Int>()
-  for seed in 0..2000 {
-    for outcome in compare_with_model(random_suite_world(seed)) {
-      counts.increment(verdict(outcome))
-    }
-  }
-
-  expect counts.size == 8 and counts.all((_, count) => count >= 200)
+test "the model is matched on hundreds of cases of each verdict in suites" {
+  expect_model_matched(worlds: 2000, verdict_kinds: 8, random_suite_world)
 }
 
-test "and on hundreds of each verdict with timed loops" {
-  var counts = Map<Text, Int>()
-  for seed in 0..3000 {
-    for outcome in compare_with_model(random_timed_world(seed)) {
-      counts.increment(verdict(outcome))
-    }
-  }
-
-  expect counts.size == 8 and counts.all((_, count) => count >= 200)
+test "the model is matched on hundreds of cases of each verdict with timed loops" {
+  expect_model_matched(worlds: 3000, verdict_kinds: 8, random_timed_world)
 }
 
 test "and on deep nests of timed loops, most of which run to their end" {
@@ -268,9 +257,7 @@ test "nor does a crowd of hundreds that keeps a submission waiting for seconds" 
   var long_waits = Map<Text, Int>()
   for seed in 0..200 {
     for outcome in compare_with_lone_runs(random_crowd(seed)) {
-      if outcome.delays.core_wait > 1_000_000 {
-        long_waits.increment(outcome.meter.breach?.resource.name else "finished")
-      }
+      if outcome.delays.core_wait > 1_000_000 { long_waits.increment(verdict(outcome)) }
     }
   }
 
