@@ -204,7 +204,7 @@ test "the model is matched on hundreds of cases of each verdict with timed loops
   expect_model_matched(worlds: 3000, verdict_kinds: 8, random_timed_world)
 }
 
-test "and on deep nests of timed loops, most of which run to their end" {
+test "the model is matched on deep nests of timed loops, most of which run to their end" {
   set_time_limit(120s)
   outcomes = List.filled_by(1000, seed => compare_with_model(random_nest(seed)))
   for test in 0..2 {
@@ -212,7 +212,7 @@ test "and on deep nests of timed loops, most of which run to their end" {
   }
 }
 
-test "and when a new epoch starts among runs, sleeps and waits" {
+test "the model is matched when a new epoch starts among runs, sleeps and waits" {
   for seed in 0..500 {
     world = random_timed_world(seed)
     var late = copy world
@@ -253,7 +253,7 @@ test "other submissions never change a verdict or a charge" {
   for seed in 0..1000 { _ = compare_with_lone_runs(random_world(seed)) }
 }
 
-test "nor does a crowd of hundreds that keeps a submission waiting for seconds" {
+test "waiting for seconds in a crowd of hundreds never changes a verdict or a charge" {
   var long_waits = Map<Text, Int>()
   for seed in 0..200 {
     for outcome in compare_with_lone_runs(random_crowd(seed)) {
@@ -264,14 +264,14 @@ test "nor does a crowd of hundreds that keeps a submission waiting for seconds" 
   expect long_waits.size == 6 and long_waits.all((_, count) => count >= 20)
 }
 
-test "nor do they change a test's, or which tests are skipped" {
+test "other submissions never change a test's verdict or charges, or which tests are skipped" {
   for seed in 0..1000 { _ = compare_with_lone_runs(random_suite_world(seed)) }
   for seed in 0..30 {
     _ = compare_with_lone_runs(with_suites(random_crowd(seed), seed, 50_000))
   }
 }
 
-test "nor the passes that a timed loop makes" {
+test "other submissions never change the passes that a timed loop makes" {
   for seed in 0..1000 { _ = compare_with_lone_runs(random_timed_world(seed)) }
   for seed in 0..10 {
     _ = compare_with_lone_runs(with_timed_loops(random_crowd(seed), seed, 20))

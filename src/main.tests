@@ -900,7 +900,7 @@ test "a script with no submission is a mistake, whatever the options" with scena
   })
 }
 
-test "its other mistakes come first" with scenarios {
+test "a script with no submission is told of its other mistakes first" with scenarios {
   (script, message) = each(
     ("program p; spawn ghost; end", "line 2: there's no program named 'ghost'"),
     ("program p; wait", "line 1: this block has no 'end'"),
@@ -1006,7 +1006,7 @@ test "every figure is exact, however long a queue for memory or for a core lasts
   expect walls_and_ends(script) == (walls, ends)
 }
 
-test "or a suite, and the waits that its summary adds up" {
+test "a summary's sums and waits are exact, however long its suite lasts" {
   set_time_limit(120s)
   (machine, reason, cleanup_in_queue) =
     each(("memory=4KiB", "waiting for memory", 10), ("cores=1", "waiting for a core", 0))
@@ -1073,7 +1073,8 @@ test "--trace shows the cores that a family takes and gives up in its turn" with
   expect_output("--trace", with_line_ends(script), expected)
 }
 
-test "but not where `needs`, `gets`, `frozen` or `gone` already says so" with scenarios {
+test "--trace has no `now has` where `needs`, `gets`, `frozen` or `gone` already says so"
+    with scenarios {
   script = "machine cores=2; program p; spawn w; sleep 1ms; compute 2ms; wait; sleep 1ms; spawn w;"
     + "compute 2ms; end; program w; compute 4ms; end; program q; compute 2ms; end;"
     + "submit a p cores=2 cpu=8ms; submit b q at=4500us"

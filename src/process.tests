@@ -17,7 +17,7 @@ test "a process that starts inside a thousand loops doesn't hold a thousand coun
   expect process.repeats_left.size <= 1
 }
 
-test "nor a thousand notes of the time, and it keeps none after its loops" {
+test "a process inside a thousand timed loops holds one note of the time, and none after them" {
   nest = "repeat for 1us\nrepeat n\n".repeat(1000) + "spawn p\n" + "end\n".repeat(2000)
   parsed = script.parse("program p\n{nest}end\nsubmit a p")
   var process = Process { pid: 1, parent: none, program: parsed.submissions[0].program }

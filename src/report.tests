@@ -24,7 +24,7 @@ test "the host is blamed only when the wall time is over the elapsed limit" {
   expect report.has("  wall       10ms = 5ms elapsed + 5ms waiting for a core")
 }
 
-test "a wait for memory is the host's doing too" {
+test "the host is blamed for a wait for memory" {
   report = last_report(
     "machine memory=256MiB; program p; compute 5ms; end; submit a p; submit ana p elapsed=5ms"
   )
@@ -141,7 +141,7 @@ fn model_summary(name: Str, suite: model.Suite, runs: [Run]) -> Text {
   text + "\n"
 }
 
-test "so does every word of a suite's" {
+test "every word of a suite's report matches the model's" {
   for seed in 0..1000 {
     world = random_suite_world(seed)
     text = script_text(world)

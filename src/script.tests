@@ -253,7 +253,7 @@ test "any time or size that's too fine is told why, wherever it stands" {
   }
 }
 
-test "any other bad amount is told what's expected" {
+test "a bad count, or a size that's malformed or too large, is told what's expected" {
   a_size = "a size such as 80B, 4KiB, 1.5MiB or 2GiB, up to 1048576GiB"
   a_count = "a whole number, up to 1125899906842624"
   zeros = "0".repeat(19)

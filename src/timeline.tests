@@ -64,7 +64,7 @@ test "a family's cores, times how long it held them, add up to exactly its charg
   }
 }
 
-test "in every microsecond, it holds what the model's does" {
+test "in every microsecond, the trace gives a family the cores that the model does" {
   for seed in 0..1000 {
     world = random_suite_world(seed)
     runs = model.simulate(world).filter(run => not run.is_skipped())
