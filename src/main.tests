@@ -25,6 +25,90 @@ test "the example gets every kind of verdict, from a file or from standard input
   })
 }
 
+test "three runaways are stopped, and a submission that frees its memory finishes" with scenarios {
+  script = """
+    machine cores=2 slice=1ms
+    limits cpu=5ms elapsed=6ms memory=16KiB processes=4 output=250B
+    program bomb
+      allocate 1B
+      forever
+        spawn bomb
+        sleep 100us
+      end
+    end
+    program chatter
+      forever
+        print 100B
+      end
+    end
+    program daemon
+      spawn lurker
+    end
+    program lurker
+      sleep 1s
+    end
+    program tidy
+      repeat 3
+        allocate 13KiB
+        compute 1ms
+        free
+      end
+    end
+    submit ana bomb
+    submit ben chatter
+    submit cai daemon
+    submit dee tidy
+    """
+
+  expected = """
+    ana: stopped by the processes limit of 4: process 4 on line 6 would have made the total 5
+      cpu        11us of 5ms
+      elapsed    11us of 6ms
+      memory     16KiB of 16KiB at the peak
+      processes  4 of 4 at the peak
+      output     0B of 250B
+      family     4 started, 0 exited after using 0s of cpu
+      wall       51us = 11us elapsed + 40us cleanup
+      frozen     4 processes, 4 pages, 3 timers
+      left       0 processes, 0 pages, 0 timers
+
+    ben: stopped by the output limit of 250B: process 1 on line 12 would have made the total 300B
+      cpu        3us of 5ms
+      elapsed    3us of 6ms
+      memory     0B of 16KiB at the peak
+      processes  1 of 4 at the peak
+      output     200B of 250B
+      family     1 started, 0 exited after using 0s of cpu
+      wall       13us = 3us elapsed + 10us cleanup
+      frozen     1 process, 0 pages, 0 timers
+      left       0 processes, 0 pages, 0 timers
+
+    cai: stopped by the elapsed limit of 6ms: the total reached 6.001ms
+      cpu        2us of 5ms
+      elapsed    6.001ms of 6ms
+      memory     0B of 16KiB at the peak
+      processes  2 of 4 at the peak
+      output     0B of 250B
+      family     2 started, 1 exited after using 1us of cpu
+      wall       6.014ms = 6.001ms elapsed + 3us waiting for a core + 10us cleanup
+      frozen     1 process, 0 pages, 1 timer
+      left       0 processes, 0 pages, 0 timers
+
+    dee: finished within its limits
+      cpu        3.006ms of 5ms
+      elapsed    3.006ms of 6ms
+      memory     16KiB of 16KiB at the peak
+      processes  1 of 4 at the peak
+      output     0B of 250B
+      family     1 started, 1 exited after using 3.006ms of cpu
+      wall       3.011ms = 3.006ms elapsed + 5us waiting for a core
+      left       0 processes, 0 pages, 0 timers
+
+    """
+
+  expect_output("", script, expected)
+}
+
 test "a reader that goes away ends the tool with 141" with scenarios {
   with_tool(() => {
     process = start_command("interview")

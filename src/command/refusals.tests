@@ -69,3 +69,35 @@ test "a script with no submission is told of its other mistakes first" with scen
 
   expect_refusal(script, message)
 }
+
+test "of several mistakes, the first in NOTES.md's order is reported" with scenarios {
+  wide = "program p; end; suite wide; test t cores=5; end"
+  (script, message) = each(
+    ("submit a ghost; program p; sleep 0s", "line 3: expected more than zero, but found '0s'"),
+    ("submit a ghost; program p; forever", "line 3: this block has no 'end'"),
+    ("submit a ghost; submit b absent", "line 1: there's no program named 'ghost'"),
+    ("submit a ghost; suite s; test t", "line 1: there's no program named 'ghost'"),
+    (
+      "submit a p suite=lost; program p; spawn ghost; end",
+      "line 3: there's no program named 'ghost'",
+    ),
+    ("submit a p suite=lost; program p; end; suite s", "line 4: this block has no 'end'"),
+    (
+      "{wide}; submit a p suite=wide; submit b p suite=lost",
+      "line 4: this test is allowed more cores than the machine has",
+    ),
+    (
+      "{wide}; submit b p suite=lost; submit a p suite=wide",
+      "line 6: there's no suite named 'lost'",
+    ),
+  )
+
+  expect_refusal(script, message)
+}
+
+test "--alone is refused a name that no submission has" with scenarios {
+  with_tool(() => {
+    expect run_command("--alone zed", input: "program p\ncompute 1ms\nend\nsubmit ana p\n")
+      == CommandResult { exit_code: 2, stderr: "verdicts: there's no submission named 'zed'\n" }
+  })
+}

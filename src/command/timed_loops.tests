@@ -281,3 +281,57 @@ test "a suite's total applies inside a timed loop" with scenarios {
 
   expect_output("", script, expected)
 }
+
+test "each `repeat n` between two timed loops makes all its passes" with scenarios {
+  script = """
+    program nest
+      repeat for 1ms
+        repeat 1
+          repeat n
+            repeat n
+              repeat for 250us
+                print 1B
+                compute 99us
+              end
+            end
+          end
+        end
+      end
+    end
+    suite s
+      test one
+      test three n=3
+    end
+    submit ana nest suite=s
+    """
+
+  expected = """
+    ana: 2 finished, 0 stopped, 0 skipped
+      cpu        3.9ms
+      elapsed    3.9ms
+      wall       3.9ms = 3.9ms elapsed
+
+    ana/one: finished within its limits
+      cpu        1.2ms of 1s
+      elapsed    1.2ms of 5s
+      memory     0B of 256MiB at the peak
+      processes  1 of 32 at the peak
+      output     12B of 1MiB
+      family     1 started, 1 exited after using 1.2ms of cpu
+      wall       1.2ms = 1.2ms elapsed
+      left       0 processes, 0 pages, 0 timers
+
+    ana/three: finished within its limits
+      cpu        2.7ms of 1s
+      elapsed    2.7ms of 5s
+      memory     0B of 256MiB at the peak
+      processes  1 of 32 at the peak
+      output     27B of 1MiB
+      family     1 started, 1 exited after using 2.7ms of cpu
+      wall       2.7ms = 2.7ms elapsed
+      left       0 processes, 0 pages, 0 timers
+
+    """
+
+  expect_output("", script, expected)
+}

@@ -300,3 +300,148 @@ test "a skipped test isn't traced, and --alone doesn't take a test's name" with 
       == CommandResult { exit_code: 2, stderr: "verdicts: there's no submission named 'cai/a'\n" }
   })
 }
+
+test "--trace shows tests that take no time going ahead of a later submission" with scenarios {
+  script = """
+    program empty
+    end
+    program p
+      compute 10us
+    end
+    suite s
+      test a
+      test b memory=4GiB
+    end
+    submit ana empty suite=s
+    submit ben p
+    """
+
+  expected = """
+    0.000000 ana/a: started
+    0.000000 ana/a: process 1 exits
+    0.000000 ana/a: gone
+    0.000000 ana/b: started
+    0.000000 ana/b: process 1 exits
+    0.000000 ana/b: gone
+    0.000000 ben: started
+    0.000000 ben: needs 1 core
+    0.000000 ben: gets 1 core
+    0.000010 ben: process 1 has computed for 10us
+    0.000010 ben: process 1 exits
+    0.000010 ben: gone
+
+    ana: 2 finished, 0 stopped, 0 skipped
+      cpu        0s
+      elapsed    0s
+      wall       0s = 0s elapsed
+
+    ana/a: finished within its limits
+      cpu        0s of 1s
+      elapsed    0s of 5s
+      memory     0B of 256MiB at the peak
+      processes  1 of 32 at the peak
+      output     0B of 1MiB
+      family     1 started, 1 exited after using 0s of cpu
+      wall       0s = 0s elapsed
+      left       0 processes, 0 pages, 0 timers
+
+    ana/b: finished within its limits
+      cpu        0s of 1s
+      elapsed    0s of 5s
+      memory     0B of 4GiB at the peak
+      processes  1 of 32 at the peak
+      output     0B of 1MiB
+      family     1 started, 1 exited after using 0s of cpu
+      wall       0s = 0s elapsed
+      left       0 processes, 0 pages, 0 timers
+
+    ben: finished within its limits
+      cpu        10us of 1s
+      elapsed    10us of 5s
+      memory     0B of 256MiB at the peak
+      processes  1 of 32 at the peak
+      output     0B of 1MiB
+      family     1 started, 1 exited after using 10us of cpu
+      wall       10us = 10us elapsed
+      left       0 processes, 0 pages, 0 timers
+
+    """
+
+  expect_output("--trace", script, expected)
+}
+
+test "--trace shows a later submission starting before a last test that takes no time is gone"
+    with scenarios {
+  script = "program empty; end; program p; compute 10us; end; suite s; test a; test b; end;"
+    + "submit ana empty suite=s; submit ben p"
+  expected = """
+    0.000000 ana/a: started
+    0.000000 ana/a: process 1 exits
+    0.000000 ana/a: gone
+    0.000000 ana/b: started
+    0.000000 ben: started
+    0.000000 ben: needs 1 core
+    0.000000 ben: gets 1 core
+    0.000000 ana/b: process 1 exits
+    0.000000 ana/b: gone
+    """
+
+  expect_trace_begins(script, expected)
+}
+
+test "--trace keeps exact time as the host's clock passes 2^50 microseconds" with scenarios {
+  script = """
+    machine cores=1
+    program nap
+      sleep 5us
+      print 1B
+    end
+    program work
+      compute 10us
+    end
+    submit ana nap at=1125899906842622us
+    submit ben work at=1125899906842622us
+    """
+
+  expected = """
+    1125899906.842622 ana: started
+    1125899906.842622 ana: needs 1 core
+    1125899906.842622 ben: started
+    1125899906.842622 ben: needs 1 core
+    1125899906.842622 ana: gets 1 core
+    1125899906.842623 ana: process 1 sleeps for 5us
+    1125899906.842623 ana: now has 0 cores
+    1125899906.842623 ben: gets 1 core
+    1125899906.842628 ana: needs 1 core
+    1125899906.842633 ben: process 1 has computed for 10us
+    1125899906.842633 ben: process 1 exits
+    1125899906.842633 ben: gone
+    1125899906.842633 ana: gets 1 core
+    1125899906.842634 ana: process 1 asks to print 1B
+    1125899906.842634 ana: process 1 exits
+    1125899906.842634 ana: gone
+
+    ana: finished within its limits
+      cpu        2us of 1s
+      elapsed    7us of 5s
+      memory     0B of 256MiB at the peak
+      processes  1 of 32 at the peak
+      output     1B of 1MiB
+      family     1 started, 1 exited after using 2us of cpu
+      wall       12us = 7us elapsed + 5us waiting for a core
+      left       0 processes, 0 pages, 0 timers
+
+    ben: finished within its limits
+      cpu        10us of 1s
+      elapsed    10us of 5s
+      memory     0B of 256MiB at the peak
+      processes  1 of 32 at the peak
+      output     0B of 1MiB
+      family     1 started, 1 exited after using 10us of cpu
+      wall       11us = 10us elapsed + 1us waiting for a core
+      left       0 processes, 0 pages, 0 timers
+
+    """
+
+  expect_output("--trace", script, expected)
+}
