@@ -4,22 +4,26 @@ import ./line { Line, Mistake }
 import ./timing { Row }
 import ./units { Positive, page_bytes }
 
-// A program or a loop whose `end` is still to come.
-type Block { program: ProgramId, line: Size, top: Size, closer: Closer }
+// A loop, as the line that opens it describes it. `once` is `repeat 1`.
+type LoopKind = forever | once | repeat(times: Several) | repeat_n | timed(length: Positive)
 
-type Closer = plain(Instruction?) | timed(length: Positive)
+// A loop whose `end` is still to come. `top` is the position of its body's first instruction.
+type OpenLoop { kind: LoopKind, line: Size, top: Size }
+
+// A program whose `end` is still to come, with its open loops from the outermost in.
+type OpenProgram { id: ProgramId, line: Size, program: Program, loops: List<OpenLoop> = [] }
 
 type Mention { program: ProgramId, line: Size }
 
 pub type Assembler {
   code: Code = Code {},
   first_mentions: Map<Text, Mention> = Map(),
-  open_blocks: List<Block> = [],
+  open: OpenProgram? = none,
 }
 
 pub fn Assembler.new() -> Assembler { Assembler {} }
 
-pub fn Assembler.is_in_program(self) -> Bool { not @open_blocks.is_empty() }
+pub fn Assembler.is_in_program(self) -> Bool { @open is not none }
 
 // Returns a program's id. It may be defined later, so that programs can spawn each other.
 pub fn Assembler.mention(edit self, line: Line, name: Str) -> ProgramId {
@@ -37,87 +41,89 @@ pub fn Assembler.begin_program(edit self, line: Line, name: Str) {
     fail line.mistake("there's already a program named '{name}'")
   }
 
-  closer = Closer.plain(:act(:exit, line.number))
-  @open_blocks.push(Block { program, line: line.number, top: 0, closer })
+  @open = OpenProgram { id: program, line: line.number, program: Program { name } }
 }
 
 fn Assembler.is_defined(self, program: ProgramId) -> Bool {
   not @code.programs[program].instructions.is_empty()
 }
 
+fn Assembler.current(self) -> edit OpenProgram { @open else panic("a program has begun") }
+
 pub fn Assembler.add_line(edit self, line: Line) {
   require @is_in_program()
 
-  block = @open_blocks[@open_blocks.size - 1]
-  edit program = @code.programs[block.program]
-  edit instructions = program.instructions
-  match line.words {
-    ["forever"] => {
-      top = instructions.size
-      @open_blocks.push(Block { ..block, line: line.number, top, closer: :plain(:jump(top)) })
-    }
-    ["repeat", "n"] => {
-      top = instructions.size
-      @open_blocks.push(Block {
-        ..block,
-        line: line.number,
-        top,
-        closer: :plain(:repeat_n(top, 0)),
-      })
-    }
-    ["repeat", "for"] => fail line.mistake("expected repeat for TIME, but the length is missing")
-    ["repeat", "for", time] => {
-      closer = Closer.timed(line.positive(time, :microseconds))
-      instructions.push(:note_time(0))
-      @open_blocks.push(Block { ..block, line: line.number, top: instructions.size, closer })
-    }
-    ["repeat", times] => {
-      // A loop that runs once is just its body.
-      top = instructions.size
-      closer = Several.of(line.positive(times, :count)).map(count => Instruction.repeat(top, count))
-      @open_blocks.push(Block { ..block, line: line.number, top, closer: :plain(closer) })
-    }
-    ["end"] => {
-      is_loop = @open_blocks.size > 1
-      if is_loop and instructions.size == block.top { fail line.mistake("a loop can't be empty") }
-      match block.closer {
-        :plain(some(closer)) => instructions.push(closer)
-        :plain(none) => {}
-        :timed(length) => end_timed_loop(edit instructions, edit program.rows, block.top, length)
-      }
-
-      if not is_loop { link_rows(edit instructions) }
-      @open_blocks.pop()
-    }
-    else => {
-      action = @parse_action(line)
-      @code.programs[block.program].instructions.push(:act(action, line.number))
-    }
+  if line.words is ["end"] {
+    if @current().loops.is_empty() { @end_program() } else { @current().end_loop(line) }
+  } else if parse_loop(line) is some(kind) {
+    @current().begin_loop(line, kind)
+  } else {
+    action = @parse_action(line)
+    @current().program.instructions.push(:act(action, line.number))
   }
 }
 
-fn end_timed_loop(
-  edit instructions: List<Instruction>,
-  edit rows: List<Row>,
-  top: Size,
-  length: Positive,
-) {
-  previous = instructions.last_where(instruction => instruction is not :repeat_n(_, _))
-  row = if previous is some(:repeat_for(inner_row, _)) { inner_row } else { rows.size }
-  if row == rows.size { rows.push(Row()) }
-  place = rows[row].enclose(top, instructions.size + 1, length)
-  instructions.push(:repeat_for(row, place))
+// Returns none if the line doesn't open a loop.
+fn parse_loop(line: Line) -> LoopKind? {
+  match line.words {
+    ["forever"] => :forever
+    ["repeat", "n"] => :repeat_n
+    ["repeat", "for"] => fail line.mistake("expected repeat for TIME, but the length is missing")
+    ["repeat", "for", time] => :timed(line.positive(time, :microseconds))
+    ["repeat", count] => if Several.of(line.positive(count, :count)) is some(times) {
+      :repeat(times)
+    } else {
+      :once
+    }
+    else => none
+  }
 }
 
-// Points each `repeat_n` and `note_time` of a whole program at the next instruction of another
-// kind.
-fn link_rows(edit instructions: List<Instruction>) {
+fn OpenProgram.begin_loop(edit self, line: Line, kind: LoopKind) {
+  edit instructions = @program.instructions
+  if kind is :timed(_) { instructions.push(:start_timed(past: instructions.size + 1)) }
+  @loops.push(OpenLoop { kind, line: line.number, top: instructions.size })
+}
+
+fn OpenProgram.end_loop(edit self, line: Line) {
+  OpenLoop { kind, top, .. } = @loops.pop() else panic("a loop is open")
+  edit instructions = @program.instructions
+  if instructions.size == top { fail line.mistake("a loop can't be empty") }
+
+  match kind {
+    :forever => instructions.push(:end_forever(top))
+    :once => {}  // It's just its body.
+    :repeat(times) => instructions.push(:end_repeat(top, times))
+    :repeat_n => instructions.push(:end_repeat_n(top, past: instructions.size + 1))
+    :timed(length) => end_timed_loop(edit @program, top, length)
+  }
+}
+
+// The loop joins the row of a timed loop that has just ended, or else begins a new row.
+fn end_timed_loop(edit program: Program, top: Size, length: Positive) {
+  edit instructions = program.instructions
+  edit rows = program.rows
+  previous = instructions.last_where(instruction => instruction is not :end_repeat_n(_, _))
+  row = if previous is some(:end_timed(inner_row, _)) { inner_row } else { rows.size }
+  if row == rows.size { rows.push(Row()) }
+  place = rows[row].enclose(top, instructions.size + 1, length)
+  instructions.push(:end_timed(row, place))
+}
+
+fn Assembler.end_program(edit self) {
+  var open = @open.take() else panic("a program has begun")
+  open.program.instructions.push(:act(:exit, open.line))
+  lengthen_jumps(edit open.program.instructions)
+  @code.programs[open.id] = open.program
+}
+
+// Each `past` begins as the very next position. This moves it over any more instructions of the
+// same kind, which isn't possible until they've all been read.
+fn lengthen_jumps(edit instructions: List<Instruction>) {
   for next in reverse 1..instructions.size {
     instructions[next - 1] = match (instructions[next - 1], instructions[next]) {
-      (:repeat_n(top, _), :repeat_n(_, past)) => :repeat_n(top, past)
-      (:repeat_n(top, _), _) => :repeat_n(top, next)
-      (:note_time(_), :note_time(past)) => :note_time(past)
-      (:note_time(_), _) => :note_time(next)
+      (:end_repeat_n(top, _), :end_repeat_n(_, past)) => :end_repeat_n(top, past)
+      (:start_timed(_), :start_timed(past)) => :start_timed(past)
       else => continue
     }
   }
@@ -140,8 +146,9 @@ fn Assembler.parse_action(edit self, line: Line) -> Action {
 }
 
 pub fn Assembler.finish(take self) -> Code {
-  if @open_blocks.last() is some(block) {
-    fail Mistake { line: block.line, message: "this block has no 'end'" }
+  if @open is some(open) {
+    line = open.loops.last()?.line else open.line
+    fail Mistake { line, message: "this block has no 'end'" }
   }
 
   for name, mention in @first_mentions {

@@ -8,12 +8,18 @@ fn assemble(body: Str) -> List<Instruction> {
 
 test "nested loops become jumps" {
   expect assemble("forever; repeat 3; compute 2ms # think; end; wait; end; end")
-    == [:act(:compute(2000), 4), :repeat(0, 3), :act(:wait, 6), :jump(0), :act(:exit, 1)]
+    == [:act(:compute(2000), 4), :end_repeat(0, 3), :act(:wait, 6), :end_forever(0), :act(:exit, 1)]
 }
 
-test "each of a row of `repeat n` knows where the row ends" {
+test "each `repeat n` can jump past those that end straight after it" {
   expect assemble("repeat n; forever; repeat n; repeat 1; repeat n; wait" + "; end".repeat(6))[1..]
-    == [:repeat_n(0, 3), :repeat_n(0, 3), :jump(0), :repeat_n(0, 5), :act(:exit, 1)]
+    == [
+      :end_repeat_n(0, 3),
+      :end_repeat_n(0, 3),
+      :end_forever(0),
+      :end_repeat_n(0, 5),
+      :act(:exit, 1),
+    ]
 }
 
 test "memory is allocated in whole pages" {
@@ -44,15 +50,15 @@ test "a mistake names its line" {
 test "timed loops start in one jump, and end in one row unless a counted loop parts them" {
   openers = "repeat for 4us; repeat 2; repeat for 3us; repeat n; repeat for 2us"
   expect assemble("{openers}; wait" + "; end".repeat(6)) == [
-    :note_time(3),
-    :note_time(3),
-    :note_time(3),
+    :start_timed(3),
+    :start_timed(3),
+    :start_timed(3),
     :act(:wait, 7),
-    :repeat_for(0, 0),
-    :repeat_n(2, 6),
-    :repeat_for(0, 1),
-    :repeat(1, 2),
-    :repeat_for(1, 0),
+    :end_timed(0, 0),
+    :end_repeat_n(2, 6),
+    :end_timed(0, 1),
+    :end_repeat(1, 2),
+    :end_timed(1, 0),
     :act(:exit, 1),
   ]
 }

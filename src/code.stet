@@ -16,17 +16,21 @@ pub type Action =
 
 pub type Several = Int where 2 <= it <= max_amount
 
-// A loop is just a jump at its end. Loops aren't charged for, so they mustn't make work of their
-// own: each holds an action, takes nothing to enter, and jumps back at least as often as it ends.
-// The exception is `repeat n` when n is 1, so a row of those is passed in one jump, to `past`.
-// A timed loop also has an instruction to enter it, and a row of those is passed in the same way.
+// Only actions are charged for, so the other instructions mustn't make work of their own, however
+// deep the loops are. Every loop holds an action, and has an `end_` instruction that may jump back
+// to `top`, the start of its body. Only a timed loop has an instruction to start it.
+//
+// `end_forever` and `end_repeat` jump back at least as often as they fall through, so the actions
+// pay for them. `start_timed` never jumps back, and nor does `end_repeat_n` when n is 1. So each of
+// those jumps to `past`, over any more of its own kind that come straight after it. Timed loops
+// that end together are one of their program's rows, which timing.stet searches.
 pub type Instruction =
   | act(Action, line: Size)
-  | repeat(top: Size, times: Several)
-  | repeat_n(top: Size, past: Size)
-  | jump(top: Size)
-  | note_time(past: Size)
-  | repeat_for(row: Size, place: Size)
+  | end_forever(top: Size)
+  | end_repeat(top: Size, times: Several)
+  | end_repeat_n(top: Size, past: Size)
+  | start_timed(past: Size)
+  | end_timed(row: Size, place: Size)
 
 pub data Program { name: Text, instructions: List<Instruction> = [], rows: List<Row> = [] }
 pub data Code { programs: List<Program> = [] }

@@ -50,14 +50,14 @@ pub inline fn Process.fetch(edit self, code: Code, n: Positive, now: Size) {
         @work_left = action.cost()
         return
       }
-      :repeat(top, times) => @end_pass(top, times)
-      :repeat_n(top, past) => if n == 1 { @next_instruction = past } else { @end_pass(top, n) }
-      :jump(top) => @next_instruction = top
-      :note_time(past) => {
+      :end_repeat(top, times) => @end_pass(top, times)
+      :end_repeat_n(top, past) => if n == 1 { @next_instruction = past } else { @end_pass(top, n) }
+      :end_forever(top) => @next_instruction = top
+      :start_timed(past) => {
         @stopwatch.start(@next_instruction, now)
         @next_instruction = past
       }
-      :repeat_for(row, place) => {
+      :end_timed(row, place) => {
         @next_instruction = @stopwatch.end_pass(code.programs[@program].rows[row], place, n, now)
       }
     }
