@@ -3,7 +3,7 @@ import ./host
 import ./job { Event, Outcome }
 import ./report
 import ./scorecard { Scorecard }
-import ./script { Script, TestId, parse }
+import ./script { Script, SubmissionId, TestId, parse }
 import ./timeline
 import ./units { LongTime }
 
@@ -36,7 +36,7 @@ pub fn ScriptRun.trace_line(self, observed: Observed) -> Text {
   timeline.line(@script, observed.time, observed.test, observed.event)
 }
 
-pub fn ScriptRun.report_of(self, submission: Size) -> Text {
+pub fn ScriptRun.report_of(self, submission: SubmissionId) -> Text {
   var printed = ""
   report.write(@script, submission, @cards[submission], piece => printed.add(piece.utf8_lossy()))
   printed

@@ -3,6 +3,7 @@ import ./harness { outcomes_of, run_lines }
 import ./job { Delays, Outcome }
 import ./meter { Breach }
 import ./model { World }
+import ./units { max_amount }
 import ./worlds {
   random_crowd, random_nest, random_suite_world, random_timed_world, random_world, script_text,
   with_suites, with_timed_loops,

@@ -9,9 +9,6 @@ import ./units { LongTime }
 
 const reap_microseconds = 10
 
-// A position in the script's list of submissions, each of which has one job at a time.
-pub type JobId = Size
-
 // Wall time that's the host's doing. None of it is charged to the submission.
 pub data Delays { memory_wait: LongTime = 0, core_wait: LongTime = 0, cleanup: LongTime = 0 }
 

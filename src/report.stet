@@ -1,14 +1,14 @@
 // Explains a verdict to the candidate, with the measurements behind it.
 import ./family { Census }
-import ./job { Delays, JobId, Outcome }
+import ./job { Delays, Outcome }
 import ./meter { Breach, Resource }
 import ./scorecard { Scorecard }
-import ./script { Script, TestId }
+import ./script { Script, SubmissionId, TestId }
 import ./suite { Suite }
 import ./units { Amount, LongTime, format_time }
 
 // Prints a submission's report: a summary if it has a suite, and then a block for each test.
-pub fn write<E>(script: Script, id: JobId, card: Scorecard, print: fn([u8]) fails E) {
+pub fn write<E>(script: Script, id: SubmissionId, card: Scorecard, print: fn([u8]) fails E) {
   submission = script.submissions[id]
   suite = script.suite_of(id)
   if submission.suite is none { return print(explain(submission.name, card.outcomes[0])) }

@@ -1,9 +1,9 @@
 // The tests that a submission has taken so far, what they add up to, and which comes next.
 import ./alone { Plan, Setup, is_over, plan_of, setup_of }
 import ./family { Terms }
-import ./job { Delays, JobId, Outcome }
+import ./job { Delays, Outcome }
 import ./meter { Budget, Budgets }
-import ./script { Script }
+import ./script { Script, SubmissionId }
 import ./units { LongTime }
 
 pub type Scorecard {
@@ -35,7 +35,7 @@ pub fn Scorecard.record(edit self, outcome: Outcome) {
 }
 
 // Returns none after the suite's last test, or once a sum is over its total.
-pub fn Scorecard.next_terms(self, script: Script, id: JobId) -> Terms? {
+pub fn Scorecard.next_terms(self, script: Script, id: SubmissionId) -> Terms? {
   claim identical(
     @next_setup(plan_of(script, id)),
     if result is some(terms) { setup_of(script, id, terms) } else { none },

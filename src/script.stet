@@ -12,6 +12,9 @@ pub data Machine {
   slice: Positive = 10_000,  // The length of a turn on a core, in microseconds.
 }
 
+// A position in the script's list of submissions.
+pub type SubmissionId = Size
+
 pub data Submission {
   name: Text,
   line: Size,
@@ -31,12 +34,12 @@ pub type Script {
 }
   claim not @submissions.is_empty()
 
-pub fn Script.suite_of(self, submission: Size) -> read Suite {
+pub fn Script.suite_of(self, submission: SubmissionId) -> read Suite {
   if @submissions[submission].suite is some(id) { @suites[id] } else { single_run }
 }
 
-// The positions of a submission in the script, and of a test in that submission's suite.
-pub data TestId { submission: Size, test: Size }
+// `test` is a position in the submission's suite.
+pub data TestId { submission: SubmissionId, test: Size }
 
 // The name that reports and the trace use.
 pub fn Script.name_of(self, id: TestId) -> Text {
