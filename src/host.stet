@@ -160,12 +160,21 @@ fn Host.admit(edit self, observe: fn(LongTime, TestId, Event)) {
     test = @cards[id].outcomes.size
     @jobs[id] = Box.of(Job(@script, TestId { submission: id, test }, terms, @clock.now() - time))
     observe(@clock.now(), @job(id).test, :started)
-    takes_no_time = @job(id).owed.span == 0
+    is_followed_now = @is_followed_at_once(id)
     @schedule(id, 0, observe)
 
-    // Let such a test end first, since the next one arrives now too, ahead of later submissions.
-    if takes_no_time and test + 1 < @script.suite_of(id).tests.size { return }
+    // This test has to end before anyone else is admitted, or a later submission that arrived with
+    // it would go ahead of its next test. The clock stays where it is, since its timer is due now.
+    if is_followed_now { return }
   }
+}
+
+// Whether a test that has just started takes no time, so that the next arrives at this same moment.
+// Nothing follows a suite's last test, so later submissions start without waiting for it to be
+// gone.
+fn Host.is_followed_at_once(self, id: SubmissionId) -> Bool {
+  is_last = @cards[id].outcomes.size + 1 == @script.suite_of(id).tests.size
+  @job(id).owed.span == 0 and not is_last
 }
 
 // Nobody starts a turn before the head of the queue, so narrow families can't starve a wide one.
@@ -181,8 +190,11 @@ fn Host.grant_cores(edit self, observe: fn(LongTime, TestId, Event)) {
   }
 }
 
-// `held` is how many cores the job had until this moment. Its next timer is at a later one, so each
-// moment has at most one change to report.
+// Decides whether a job goes straight on or joins the back of the run queue. It goes on if it needs
+// no core, or if it has some of its turn left and enough cores are free.
+//
+// `held` is how many cores the job had until this moment, and only matters to the trace. Its next
+// timer is at a later moment, so each has at most one change to report.
 fn Host.schedule(edit self, id: SubmissionId, held: Size, observe: fn(LongTime, TestId, Event)) {
   proved require @is_in_hand(id)
 
@@ -198,6 +210,7 @@ fn Host.schedule(edit self, id: SubmissionId, held: Size, observe: fn(LongTime, 
   observe(@clock.now(), @job(id).test, :queued(cores))
 }
 
+// Gives a job the cores that it needs, until its next step or the end of its turn.
 fn Host.serve(edit self, id: SubmissionId) {
   proved require @is_in_hand(id)
 
