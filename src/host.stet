@@ -211,7 +211,7 @@ fn Host.schedule(edit self, id: SubmissionId, held: Size, observe: fn(LongTime, 
 }
 
 // Gives a job the cores that it needs, until its next step or the end of its turn.
-fn Host.serve(edit self, id: SubmissionId) {
+inline fn Host.serve(edit self, id: SubmissionId) {
   proved require @is_in_hand(id)
 
   @free_cores -= @job(id).owed.cores
