@@ -1,6 +1,7 @@
 // Turns a script's `program` blocks into instructions, a line at a time.
 import ./code { Action, Code, Instruction, Program, ProgramId, Several }
 import ./line { Line, Mistake }
+import ./namespace { Namespace }
 import ./timing { Row }
 import ./units { Positive, page_bytes }
 
@@ -11,13 +12,10 @@ type LoopKind = forever | once | repeat(times: Several) | repeat_n | timed(lengt
 type OpenLoop { kind: LoopKind, line: Size, top: Size }
 
 // A program whose `end` is still to come, with its open loops from the outermost in.
-type OpenProgram { id: ProgramId, line: Size, program: Program, loops: List<OpenLoop> = [] }
-
-type Mention { program: ProgramId, line: Size }
+type OpenProgram { id: Size, line: Size, program: Program, loops: List<OpenLoop> = [] }
 
 pub type Assembler {
-  code: Code = Code {},
-  first_mentions: Map<Text, Mention> = Map(),
+  programs: Namespace<Program> = Namespace("program"),
   open: OpenProgram? = none,
 }
 
@@ -25,27 +23,13 @@ pub fn Assembler.new() -> Assembler { Assembler {} }
 
 pub fn Assembler.is_in_program(self) -> Bool { @open is not none }
 
-// Returns a program's id. It may be defined later, so that programs can spawn each other.
 pub fn Assembler.mention(edit self, line: Line, name: Str) -> ProgramId {
-  if @first_mentions.get(name) is some(mention) { return mention.program }
-
-  @code.programs.push(Program { name: line.name(name) })
-  program = ProgramId.at(@code.programs, @code.programs.size - 1)
-  @first_mentions[name] = Mention { program, line: line.number }
-  program
+  ProgramId(@programs.mention(line, name))
 }
 
 pub fn Assembler.begin_program(edit self, line: Line, name: Str) {
-  program = @mention(line, name)
-  if @is_defined(program) {
-    fail line.mistake("there's already a program named '{name}'")
-  }
-
-  @open = OpenProgram { id: program, line: line.number, program: Program { name } }
-}
-
-fn Assembler.is_defined(self, program: ProgramId) -> Bool {
-  not @code.programs[program].instructions.is_empty()
+  id = @programs.begin_definition(line, name)
+  @open = OpenProgram { id, line: line.number, program: Program { name } }
 }
 
 fn Assembler.current(self) -> edit OpenProgram { @open else panic("a program has begun") }
@@ -114,7 +98,7 @@ fn Assembler.end_program(edit self) {
   var open = @open.take() else panic("a program has begun")
   open.program.instructions.push(:act(:exit, open.line))
   lengthen_jumps(edit open.program.instructions)
-  @code.programs[open.id] = open.program
+  @programs.define(open.id, open.program)
 }
 
 // Each `past` begins as the very next position. This moves it over any more instructions of the
@@ -151,11 +135,5 @@ pub fn Assembler.finish(take self) -> Code {
     fail Mistake { line, message: "this block has no 'end'" }
   }
 
-  for name, mention in @first_mentions {
-    if not @is_defined(mention.program) {
-      fail Mistake { line: mention.line, message: "there's no program named '{name}'" }
-    }
-  }
-
-  @code
+  Code { programs: @programs.resolve_all() }
 }

@@ -3,6 +3,7 @@ import ./allowance { Allowance, Override }
 import ./assembler { Assembler }
 import ./code { Code, ProgramId }
 import ./line { Line, Mistake }
+import ./namespace { Namespace }
 import ./suite { Suite, SuiteId, SuiteReader, single_run }
 import ./units { Amount, Positive }
 
@@ -87,14 +88,24 @@ pub fn parse(text: Str) -> Script {
     }
   }
 
-  Parser { assembler, suite_reader, machine, submissions, .. } = take parser
-  code = assembler.finish()
-  suites = suite_reader.finish()
-  if submissions.is_empty() { fail NothingSubmitted {} }
+  parser.finish()
+}
 
-  script = Script { machine: machine else Machine {}, code, suites, submissions }
-  script.check_submitted_suites()
-  script
+// Only one mistake is reported. A line that's wrong as it's read has already failed. Those that
+// take the whole script to find come in the order below, which NOTES.md promises.
+fn Parser.finish(take self) -> Script {
+  machine = @machine else Machine {}
+  Parser { assembler, suite_reader, submissions, .. } = take self
+
+  // First, a program or a loop with no `end`, and then an unknown program.
+  code = assembler.finish()
+
+  // Next, a suite with no `end`, and then one that's unknown or doesn't fit.
+  suites = suite_reader.finish()
+  check_submitted_suites(submissions, suites, machine)
+
+  if submissions.is_empty() { fail NothingSubmitted {} }
+  Script { machine, code, suites: suites.resolve_all(), submissions }
 }
 
 fn Parser.add_line(edit self, line: Line) {
@@ -155,25 +166,21 @@ fn Parser.submit(edit self, line: Line, name: Str, program: Str) {
     }
   }
 
-  check_fit(line.number, "this submission", submission.allowance, @machine else Machine {})
+  check_fit(submission.line, "this submission", submission.allowance, @machine else Machine {})
   @submissions.push(submission)
 }
 
-// Each submission's own limits fit, so a test that fits for one of them fits for all.
-fn Script.check_submitted_suites(self) {
+// Fails at the first submission whose suite is unknown, or has a test that doesn't fit the machine.
+fn check_submitted_suites(submissions: [Submission], suites: Namespace<Suite>, machine: Machine) {
+  // Each submission's own limits fit, so a test that fits for one of them fits for all.
   var checked = Set<SuiteId>()
-  for submission in @submissions {
+  for submission in submissions {
     id = submission.suite else continue
     if checked.has(id) { continue }
     checked.add(id)
 
-    suite = @suites[id]
-    if suite.tests.is_empty() {
-      fail Mistake { line: submission.line, message: "there's no suite named '{suite.name}'" }
-    }
-
-    for test in suite.tests {
-      check_fit(test.line, "this test", test.allowance(submission.allowance), @machine)
+    for test in suites.resolve(id).tests {
+      check_fit(test.line, "this test", test.allowance(submission.allowance), machine)
     }
   }
 }

@@ -1,6 +1,7 @@
 // Suites of tests, and how a script's `suite` blocks are read, a line at a time.
 import ./allowance { Allowance, Override }
 import ./line { Line, Mistake }
+import ./namespace { Namespace }
 import ./units { Amount, Positive }
 
 // A position in the script's list of suites.
@@ -25,32 +26,21 @@ pub fn Test.allowance(self, submitted: Allowance) -> Allowance {
 }
 
 // A suite whose `end` is still to come.
-type Block { suite: SuiteId, line: Size, test_names: Set<Text> = Set() }
+type OpenSuite { id: SuiteId, line: Size, suite: Suite, test_names: Set<Text> = Set() }
 
-pub type SuiteReader {
-  suites: List<Suite> = [],
-  ids: Map<Text, SuiteId> = Map(),
-  open_block: Block? = none,
-}
+pub type SuiteReader { suites: Namespace<Suite> = Namespace("suite"), open: OpenSuite? = none }
 
 pub fn SuiteReader.new() -> SuiteReader { SuiteReader {} }
 
-pub fn SuiteReader.is_in_suite(self) -> Bool { @open_block is not none }
+pub fn SuiteReader.is_in_suite(self) -> Bool { @open is not none }
 
-// Returns a suite's id. It may be defined later, as a program may.
 pub fn SuiteReader.mention(edit self, line: Line, name: Str) -> SuiteId {
-  if @ids.get(name) is some(id) { return id }
-
-  @ids[name] = @suites.size
-  @suites.push(Suite { name: line.name(name) })
-  @suites.size - 1
+  @suites.mention(line, name)
 }
 
 pub fn SuiteReader.begin_suite(edit self, line: Line, name: Str) {
-  id = @mention(line, name)
-  edit suite = @suites[id]
-  if not suite.tests.is_empty() { fail line.mistake("there's already a suite named '{name}'") }
-
+  id = @suites.begin_definition(line, name)
+  var suite = Suite { name }
   for (key, value) in line.settings(2) {
     match key {
       "total-cpu" => suite.total_cpu = line.amount(value, :microseconds)
@@ -59,27 +49,32 @@ pub fn SuiteReader.begin_suite(edit self, line: Line, name: Str) {
     }
   }
 
-  @open_block = Block { suite: id, line: line.number }
+  @open = OpenSuite { id, line: line.number, suite }
 }
 
-pub fn SuiteReader.add_line(edit self, line: Line) {
-  edit block = @open_block else panic("a suite has begun")
-  edit tests = @suites[block.suite].tests
-  match line.words {
-    ["test", name, ..] => {
-      if block.test_names.has(name) {
-        fail line.mistake("there's already a test named '{name}' in this suite")
-      }
+fn SuiteReader.current(self) -> edit OpenSuite { @open else panic("a suite has begun") }
 
-      block.test_names.add(name)
-      tests.push(parse_test(line, name))
-    }
-    ["end"] => {
-      if tests.is_empty() { fail line.mistake("a suite can't be empty") }
-      @open_block = none
-    }
+pub fn SuiteReader.add_line(edit self, line: Line) {
+  match line.words {
+    ["test", name, ..] => @current().add_test(line, name)
+    ["end"] => @end_suite(line)
     else => fail line.mistake("expected test NAME or end")
   }
+}
+
+fn OpenSuite.add_test(edit self, line: Line, name: Str) {
+  if @test_names.has(name) {
+    fail line.mistake("there's already a test named '{name}' in this suite")
+  }
+
+  @test_names.add(name)
+  @suite.tests.push(parse_test(line, name))
+}
+
+fn SuiteReader.end_suite(edit self, line: Line) {
+  open = @open.take() else panic("a suite has begun")
+  if open.suite.tests.is_empty() { fail line.mistake("a suite can't be empty") }
+  @suites.define(open.id, open.suite)
 }
 
 fn parse_test(line: Line, name: Str) -> Test {
@@ -95,10 +90,10 @@ fn parse_test(line: Line, name: Str) -> Test {
   test
 }
 
-// A suite that was mentioned and never defined has no tests.
-pub fn SuiteReader.finish(take self) -> List<Suite> {
-  if @open_block is some(block) {
-    fail Mistake { line: block.line, message: "this block has no 'end'" }
+// The caller resolves each suite, since an unknown one takes its turn among those that don't fit.
+pub fn SuiteReader.finish(take self) -> Namespace<Suite> {
+  if @open is some(open) {
+    fail Mistake { line: open.line, message: "this block has no 'end'" }
   }
 
   @suites
