@@ -4,7 +4,7 @@
 import ./allowance { Allowance }
 import ./code { Code, ProgramId }
 import ./family { Census, Family, History, Terms }
-import ./meter { Budget, Budgets, Meter }
+import ./meter { SuiteTotal, SuiteTotals, Meter }
 import ./script { Script }
 import ./suite { Suite, single_run }
 import ./units { Amount, Positive }
@@ -18,7 +18,7 @@ pub spec fn setup_of(script: Script, id: Int, terms: Terms) -> Setup? {
 }
 
 pub spec fn Setup.is_enforced_by(self, meter: Meter) -> Bool {
-  meter.limits == @terms.allowance.limits and meter.budgets == @terms.budgets
+  meter.limits == @terms.allowance.limits and meter.suite_totals == @terms.suite_totals
 }
 
 // All that the verdicts of a submission's tests may depend on.
@@ -52,20 +52,20 @@ pub spec fn Plan.setup(self, position: Int, cpu: Int, elapsed: Int) -> Setup? {
   test = try @suite.tests.get(position)
   if is_over(@suite.total_cpu, cpu) or is_over(@suite.total_elapsed, elapsed) { return none }
 
-  budgets = Budgets {
-    cpu: budget_of(@suite.total_cpu, cpu),
-    elapsed: budget_of(@suite.total_elapsed, elapsed),
+  suite_totals = SuiteTotals {
+    cpu: suite_total_of(@suite.total_cpu, cpu),
+    elapsed: suite_total_of(@suite.total_elapsed, elapsed),
   }
 
-  terms = Terms { allowance: test.allowance(@allowance), n: test.n, budgets }
+  terms = Terms { allowance: test.allowance(@allowance), n: test.n, suite_totals }
   Setup { code: @code, program: @program, terms, slice: @slice }
 }
 
 pub spec fn is_over(total: Amount?, sum: Int) -> Bool { total is some(limit) and sum > limit }
 
-spec fn budget_of(total: Amount?, spent: Int) -> Budget? {
+spec fn suite_total_of(total: Amount?, spent: Int) -> SuiteTotal? {
   limit = try total
-  if 0 <= spent <= limit { Budget { limit, spent } } else { none }
+  if 0 <= spent <= limit { SuiteTotal { limit, spent } } else { none }
 }
 
 pub spec data Steps { count: Int }

@@ -7,7 +7,7 @@ part family_rules
 
 import ./allowance { Allowance }
 import ./code { Action, Code, ProgramId }
-import ./meter { Amounts, Budgets, Meter, Resource }
+import ./meter { Amounts, SuiteTotals, Meter, Resource }
 import ./process { Handle, Pid, Process }
 import ./process_table { ProcessTable }
 import ./units { Positive, page_bytes }
@@ -31,7 +31,7 @@ pub data History {
 pub data Terms {
   allowance: Allowance,
   n: Positive = 1,  // How many times `repeat n` loops.
-  budgets: Budgets = Budgets {},
+  suite_totals: SuiteTotals = SuiteTotals {},
 }
 
 pub type Family {
@@ -53,12 +53,12 @@ pub type Family {
 
 pub fn Family.new(code: Code, program: ProgramId, terms: Terms, slice: Positive) -> Family {
   claim result.is_accounted_for() and result.meter.limits == terms.allowance.limits
-  claim result.meter.budgets == terms.budgets
+  claim result.meter.suite_totals == terms.suite_totals
   claim result.max_cores == terms.allowance.cores and result.n == terms.n
   claim result.meter.used == Amounts { processes: result.census().processes }
 
   var family = Family {
-    meter: Meter(terms.allowance.limits, terms.budgets),
+    meter: Meter(terms.allowance.limits, terms.suite_totals),
     max_cores: terms.allowance.cores,
     n: terms.n,
     slice,
@@ -116,7 +116,7 @@ pub fn Family.step(edit self, code: Code) -> Call? {
   spec owed = (old self).demand()
   claim @meter.used.cpu == old @meter.used.cpu + owed.span * owed.cores
   claim @meter.used.elapsed == old @meter.used.elapsed + owed.span
-  claim @meter.limits == old @meter.limits and @meter.budgets == old @meter.budgets
+  claim @meter.limits == old @meter.limits and @meter.suite_totals == old @meter.suite_totals
 
   // A runaway gets at most one microsecond more than its limits, on each core that it's allowed.
   claim @meter.allows(0, @meter.used.elapsed - 1)
@@ -153,7 +153,7 @@ pub fn Family.step(edit self, code: Code) -> Call? {
 
 fn Family.fire(edit self, code: Code, handle: Handle) -> Call? {
   claim @meter.used.cpu == old @meter.used.cpu and @now() == old @now()
-  claim @meter.limits == old @meter.limits and @meter.budgets == old @meter.budgets
+  claim @meter.limits == old @meter.limits and @meter.suite_totals == old @meter.suite_totals
   claim if (old self).is_metered() { @is_metered() }
   claim @spare_timers() <= (old self).spare_timers() + 1
   claim if (old self).is_firing(handle) { @is_consistent() }
@@ -203,11 +203,11 @@ fn Family.request(edit self, action: Action) -> Bool {
 fn Family.perform(edit self, code: Code, handle: Handle, action: Action) {
   claim if (old self).is_calling(handle) { @is_consistent() }
   claim @spare_timers() <= (old self).spare_timers() + 1
-  claim @totals()
+  claim @footprint()
     == if action is :print(_) {
-      (old self).totals()
+      (old self).footprint()
     } else {
-      (old self).totals_after(action, handle.slot)
+      (old self).footprint_after(action, handle.slot)
     }
 
   claim @has_moved_only_own_pages(action, handle.slot, old self)

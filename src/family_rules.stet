@@ -67,10 +67,10 @@ spec fn Family.is_cpu_balanced(self) -> Bool {
 }
 
 // What a whole family holds now, and all that it has printed.
-spec data Totals { memory: Int, processes: Int, output: Int }
+spec data Footprint { memory: Int, processes: Int, output: Int }
 
-spec fn Family.totals(self) -> Totals {
-  Totals {
+spec fn Family.footprint(self) -> Footprint {
+  Footprint {
     memory: @processes.pages * 4096,
     processes: @processes.count,
     output: @meter.used.output,
@@ -80,17 +80,17 @@ spec fn Family.totals(self) -> Totals {
 // The slot of the process whose timer is first.
 spec fn Family.first_slot(self) -> Int { @timers.peek()?.process.slot else -1 }
 
-// The totals once the process in this slot has taken this action.
-spec fn Family.totals_after(self, action: Action, slot: Int) -> Totals {
-  Totals { memory, processes, output } = @totals()
+// The footprint once the process in this slot has taken this action.
+spec fn Family.footprint_after(self, action: Action, slot: Int) -> Footprint {
+  Footprint { memory, processes, output } = @footprint()
   held = @processes.pages_in(slot) * 4096
   match action {
-    :allocate(pages) => Totals { memory: memory + pages * 4096, processes, output }
-    :free => Totals { memory: memory - held, processes, output }
-    :print(bytes) => Totals { memory, processes, output: output + bytes }
-    :spawn(_) => Totals { memory, processes: processes + 1, output }
-    :exit => Totals { memory: memory - held, processes: processes - 1, output }
-    :compute(_) | :sleep(_) | :wait => Totals { memory, processes, output }
+    :allocate(pages) => Footprint { memory: memory + pages * 4096, processes, output }
+    :free => Footprint { memory: memory - held, processes, output }
+    :print(bytes) => Footprint { memory, processes, output: output + bytes }
+    :spawn(_) => Footprint { memory, processes: processes + 1, output }
+    :exit => Footprint { memory: memory - held, processes: processes - 1, output }
+    :compute(_) | :sleep(_) | :wait => Footprint { memory, processes, output }
   }
 }
 
@@ -112,7 +112,7 @@ spec fn Family.has_same_pages(self, before: Family) -> Bool {
   every slot: Size { @processes.pages_in(slot) == before.processes.pages_in(slot) }
 }
 
-spec fn Totals.first_over(self, limits: Amounts) -> (Resource, Int)? {
+spec fn Footprint.first_over(self, limits: Amounts) -> (Resource, Int)? {
   if @memory > limits.memory { return (:memory, @memory) }
   if @processes > limits.processes { return (:processes, @processes) }
   if @output > limits.output { return (:output, @output) }
@@ -134,23 +134,23 @@ spec fn Family.is_out_of_time(self) -> Bool {
 // A call that fits takes effect in full. One that doesn't has no effect, and the verdict names it,
 // with the total that it would have made.
 spec fn Family.has_answered(self, call: Call, slot: Int, before: Family) -> Bool {
-  wanted = before.totals_after(call.action, slot)
+  wanted = before.footprint_after(call.action, slot)
   if wanted.first_over(@meter.limits) is some((resource, total)) {
-    @totals() == before.totals()
+    @footprint() == before.footprint()
       and @history.refused_call == call
       and @meter.breach is some(breach)
       and breach.resource == resource
       and breach.reached == total
   } else {
-    @totals() == wanted
+    @footprint() == wanted
       and @history.refused_call == before.history.refused_call
       and not @is_frozen()
   }
 }
 
-// Without a call, the totals stay as they were, and only a time limit can stop the family.
+// Without a call, the footprint stays as it was, and only a time limit can stop the family.
 spec fn Family.has_only_aged(self, before: Family) -> Bool {
-  @totals() == before.totals() and @history == before.history and match @meter.breach {
+  @footprint() == before.footprint() and @history == before.history and match @meter.breach {
     some(breach) => breach.resource is :cpu | :elapsed and @meter.has_reached(breach)
     none => true
   }
@@ -164,6 +164,6 @@ pub proof fn Family.is_charged_for_exited(self) {
 
 // The peaks rise to what the family holds, and no further.
 spec fn Family.has_peaks_since(self, before: Family) -> Bool {
-  @meter.used.memory == max(before.meter.used.memory, @totals().memory)
-    and @meter.used.processes == max(before.meter.used.processes, @totals().processes)
+  @meter.used.memory == max(before.meter.used.memory, @footprint().memory)
+    and @meter.used.processes == max(before.meter.used.processes, @footprint().processes)
 }

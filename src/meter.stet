@@ -28,12 +28,12 @@ pub fn Amounts.at(self, resource: Resource) -> edit Size {
   }
 }
 
-// A suite's limit on a sum of time, and how much of it the earlier tests used.
-pub data Budget { limit: Size, spent: Size = 0 } where spent <= limit
+// A suite's `total-cpu` or `total-elapsed`, and how much of it the earlier tests used.
+pub data SuiteTotal { limit: Size, spent: Size = 0 } where spent <= limit
 
-pub data Budgets { cpu: Budget? = none, elapsed: Budget? = none }
+pub data SuiteTotals { cpu: SuiteTotal? = none, elapsed: SuiteTotal? = none }
 
-pub fn Budgets.at(self, resource: Resource) -> Budget? {
+pub fn SuiteTotals.at(self, resource: Resource) -> SuiteTotal? {
   match resource {
     :cpu => @cpu
     :elapsed => @elapsed
@@ -43,15 +43,15 @@ pub fn Budgets.at(self, resource: Resource) -> Budget? {
 
 // A limit that was crossed. `reached` is the time that was used, or the total that was asked for.
 // If the limit is a suite's, it includes the earlier tests' time.
-pub data Breach { resource: Resource, reached: Int, is_of_suite: Bool = false }
+pub data Breach { resource: Resource, reached: Int, is_suite_total: Bool = false }
 
 pub fn Breach.limit_name(self) -> Text {
-  if @is_of_suite { "total-{@resource.name}" } else { @resource.name }
+  if @is_suite_total { "total-{@resource.name}" } else { @resource.name }
 }
 
 pub type Meter {
   pub readonly limits: Amounts,
-  pub readonly budgets: Budgets,
+  pub readonly suite_totals: SuiteTotals,
   pub readonly used: Amounts = Amounts {},  // For memory and processes, this is the peak.
   pub readonly breach: Breach? = none,
 
@@ -59,8 +59,8 @@ pub type Meter {
   max_cpu: Size,
   max_elapsed: Size,
 }
-  claim @max_cpu == tighter(@limits.cpu, @budgets.cpu)
-  claim @max_elapsed == tighter(@limits.elapsed, @budgets.elapsed)
+  claim @max_cpu == tighter(@limits.cpu, @suite_totals.cpu)
+  claim @max_elapsed == tighter(@limits.elapsed, @suite_totals.elapsed)
 
   // Nobody passes a limit unnoticed, and nobody is blamed for one that they didn't pass.
   claim if @breach is none { @allows(@used.cpu, @used.elapsed) }
@@ -68,35 +68,39 @@ pub type Meter {
   claim @used.processes <= @limits.processes
   claim @used.output <= @limits.output
   claim if @breach is some(breach) { @limit_of(breach) is some(limit) and breach.reached > limit }
-  claim if @breach is some(breach) and breach.is_of_suite { @has_reached(breach) }
+  claim if @breach is some(breach) and breach.is_suite_total { @has_reached(breach) }
 
-fn tighter(limit: Size, budget: Budget?) -> Size {
-  if budget is some(suite) { min(limit, suite.limit - suite.spent) } else { limit }
+fn tighter(limit: Size, suite_total: SuiteTotal?) -> Size {
+  if suite_total is some(suite) { min(limit, suite.limit - suite.spent) } else { limit }
 }
 
-pub fn Meter.new(limits: Amounts, budgets: Budgets = Budgets {}) -> Meter {
+pub fn Meter.new(limits: Amounts, suite_totals: SuiteTotals = SuiteTotals {}) -> Meter {
   Meter {
     limits,
-    budgets,
-    max_cpu: tighter(limits.cpu, budgets.cpu),
-    max_elapsed: tighter(limits.elapsed, budgets.elapsed),
+    suite_totals,
+    max_cpu: tighter(limits.cpu, suite_totals.cpu),
+    max_elapsed: tighter(limits.elapsed, suite_totals.elapsed),
   }
 }
 
 pub fn Meter.limit_of(self, breach: Breach) -> Size? {
-  if breach.is_of_suite { @budgets.at(breach.resource)?.limit } else { @limits.at(breach.resource) }
+  if breach.is_suite_total {
+    @suite_totals.at(breach.resource)?.limit
+  } else {
+    @limits.at(breach.resource)
+  }
 }
 
 // A family that has used this much time is within all four of the limits on it.
 pub spec fn Meter.allows(self, cpu: Int, elapsed: Int) -> Bool {
   cpu <= @limits.cpu
     and elapsed <= @limits.elapsed
-    and fits(@budgets.cpu, cpu)
-    and fits(@budgets.elapsed, elapsed)
+    and fits(@suite_totals.cpu, cpu)
+    and fits(@suite_totals.elapsed, elapsed)
 }
 
-spec fn fits(budget: Budget?, used: Int) -> Bool {
-  if budget is some(suite) { suite.spent + used <= suite.limit } else { true }
+spec fn fits(suite_total: SuiteTotal?, used: Int) -> Bool {
+  if suite_total is some(suite) { suite.spent + used <= suite.limit } else { true }
 }
 
 // Returns the number of microseconds after which a family on this many cores is over a time limit.
@@ -120,12 +124,12 @@ spec fn Meter.is_over_after(self, span: Int, cores: Int) -> Bool {
 // Charges for `span` microseconds on this many cores, which is 0 for a family that's asleep.
 pub fn Meter.charge_time(edit self, span: Size, cores: Size) {
   require @breach is none, span <= @time_to_breach(cores)
-  claim @limits == old @limits and @budgets == old @budgets
+  claim @limits == old @limits and @suite_totals == old @suite_totals
   claim @used.cpu == old @used.cpu + span * cores and @used.elapsed == old @used.elapsed + span
   claim @used == Amounts { ..old @used, cpu: @used.cpu, elapsed: @used.elapsed }
   claim (@breach is not none) == (old self).is_over_after(span, cores)
   claim if @breach is some(breach) {
-    (breach.resource, breach.is_of_suite) == (old self).runs_out_first(cores)
+    (breach.resource, breach.is_suite_total) == (old self).runs_out_first(cores)
       and @has_reached(breach)
   }
 
@@ -137,16 +141,16 @@ pub fn Meter.charge_time(edit self, span: Size, cores: Size) {
   cpu_excess = @used.cpu - @max_cpu
   is_late = @used.elapsed > @max_elapsed
   if cpu_excess > 0 and (not is_late or cpu_excess == cores) {
-    @breach = time_breach(:cpu, @used.cpu, @limits.cpu, @budgets.cpu)
+    @breach = time_breach(:cpu, @used.cpu, @limits.cpu, @suite_totals.cpu)
   } else if is_late {
-    @breach = time_breach(:elapsed, @used.elapsed, @limits.elapsed, @budgets.elapsed)
+    @breach = time_breach(:elapsed, @used.elapsed, @limits.elapsed, @suite_totals.elapsed)
   }
 }
 
 // The suite's limit ran out first only if it left less than the family's own.
-fn time_breach(resource: Resource, used: Size, limit: Size, budget: Budget?) -> Breach {
-  if budget is some(suite) and suite.limit - suite.spent < limit {
-    return Breach { resource, reached: suite.spent + used, is_of_suite: true }
+fn time_breach(resource: Resource, used: Size, limit: Size, suite_total: SuiteTotal?) -> Breach {
+  if suite_total is some(suite) and suite.limit - suite.spent < limit {
+    return Breach { resource, reached: suite.spent + used, is_suite_total: true }
   }
 
   Breach { resource, reached: used }
@@ -155,7 +159,11 @@ fn time_breach(resource: Resource, used: Size, limit: Size, budget: Budget?) -> 
 // The breach gives the family's time, or for a suite's limit, the sum of the tests'.
 pub spec fn Meter.has_reached(self, breach: Breach) -> Bool {
   earlier = breach.reached - @used.at(breach.resource)
-  if breach.is_of_suite { @budgets.at(breach.resource)?.spent == earlier } else { earlier == 0 }
+  if breach.is_suite_total {
+    @suite_totals.at(breach.resource)?.spent == earlier
+  } else {
+    earlier == 0
+  }
 }
 
 // Compares the exact moments at which the four time limits run out, each as the processor time
@@ -163,9 +171,9 @@ pub spec fn Meter.has_reached(self, breach: Breach) -> Bool {
 spec fn Meter.runs_out_first(self, cores: Int) -> (Resource, Bool) {
   cpu = @limits.cpu - @used.cpu
   elapsed = @limits.elapsed - @used.elapsed
-  total_cpu = @budgets.cpu.map(suite => suite.limit - suite.spent - @used.cpu) else cpu
+  total_cpu = @suite_totals.cpu.map(suite => suite.limit - suite.spent - @used.cpu) else cpu
   total_elapsed =
-    @budgets.elapsed.map(suite => suite.limit - suite.spent - @used.elapsed) else elapsed
+    @suite_totals.elapsed.map(suite => suite.limit - suite.spent - @used.elapsed) else elapsed
 
   if cores > 0 {
     first = min(min(cpu, total_cpu), min(elapsed, total_elapsed) * cores)
@@ -179,7 +187,7 @@ spec fn Meter.runs_out_first(self, cores: Int) -> (Resource, Bool) {
 // Asks for the family to have `total` of a resource in all. A refusal is a breach.
 pub fn Meter.request(edit self, resource: Resource, total: Size) -> Bool {
   require @breach is none, resource is :memory | :processes | :output
-  claim @limits == old @limits and @budgets == old @budgets
+  claim @limits == old @limits and @suite_totals == old @suite_totals
   claim result == (total <= @limits.at(resource))
   claim if result {
     @breach is none and @used.at(resource) == max((old @used).at(resource), total)

@@ -33,12 +33,12 @@ test "the peak is kept, and a refused request isn't part of it" {
 
 // Runs on four cores, after tests that used 1000us of each total and left this much of it.
 fn run_out_in_suite(cpu: Size, cpu_left: Size, elapsed: Size, elapsed_left: Size) -> (Text, Int)? {
-  budgets = Budgets {
-    cpu: Budget { limit: 1000 + cpu_left, spent: 1000 },
-    elapsed: Budget { limit: 1000 + elapsed_left, spent: 1000 },
+  suite_totals = SuiteTotals {
+    cpu: SuiteTotal { limit: 1000 + cpu_left, spent: 1000 },
+    elapsed: SuiteTotal { limit: 1000 + elapsed_left, spent: 1000 },
   }
 
-  var meter = Meter(Amounts { cpu, elapsed }, budgets)
+  var meter = Meter(Amounts { cpu, elapsed }, suite_totals)
   meter.charge_time(meter.time_to_breach(4), 4)
   meter.breach.map(breach => (breach.limit_name(), breach.reached))
 }

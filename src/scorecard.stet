@@ -2,7 +2,7 @@
 import ./alone { Plan, Setup, is_over, plan_of, setup_of }
 import ./family { Terms }
 import ./job { Delays, Outcome }
-import ./meter { Budget, Budgets }
+import ./meter { SuiteTotal, SuiteTotals }
 import ./script { Script, SubmissionId }
 import ./units { LongTime }
 
@@ -43,14 +43,14 @@ pub fn Scorecard.next_terms(self, script: Script, id: SubmissionId) -> Terms? {
 
   suite = script.suite_of(id)
   test = try suite.tests.get(@outcomes.size)
-  var budgets = Budgets {}
-  if suite.total_cpu is some(limit) { budgets.cpu = try budget(limit, @cpu) }
-  if suite.total_elapsed is some(limit) { budgets.elapsed = try budget(limit, @elapsed) }
-  Terms { allowance: test.allowance(script.submissions[id].allowance), n: test.n, budgets }
+  var suite_totals = SuiteTotals {}
+  if suite.total_cpu is some(limit) { suite_totals.cpu = try suite_total(limit, @cpu) }
+  if suite.total_elapsed is some(limit) { suite_totals.elapsed = try suite_total(limit, @elapsed) }
+  Terms { allowance: test.allowance(script.submissions[id].allowance), n: test.n, suite_totals }
 }
 
-fn budget(limit: Size, spent: LongTime) -> Budget? {
-  if spent > limit { none } else { Budget { limit, spent: Size(spent) } }
+fn suite_total(limit: Size, spent: LongTime) -> SuiteTotal? {
+  if spent > limit { none } else { SuiteTotal { limit, spent: Size(spent) } }
 }
 
 spec fn cpu_of(outcomes: [Outcome]) -> Int { outcomes.sum(outcome => outcome.meter.used.cpu) }
@@ -118,7 +118,7 @@ pub proof fn totals_are_enforced(plan: Plan, card: Scorecard, test: Size) {
   spec so_far = card.outcomes[..test + 1]
   claim not is_overspent(plan, card.outcomes[..test])
   claim if meter.breach is none { not is_overspent(plan, so_far) }
-  claim if meter.breach is some(breach) and breach.is_of_suite {
+  claim if meter.breach is some(breach) and breach.is_suite_total {
     meter.limit_of(breach) is some(limit) and match breach.resource {
       :cpu => plan.suite.total_cpu == limit and breach.reached == cpu_of(so_far)
       :elapsed => plan.suite.total_elapsed == limit and breach.reached == elapsed_of(so_far)
