@@ -162,7 +162,7 @@ These rules hold for every script. What's said of a submission holds for each te
 - The verdicts and figures are put into the right words.
 - The run finishes, and doesn't panic or hang.
 
-**Load** (src/host.stet, src/job.stet and src/alone.stet)
+**Load** (src/host.stet, src/job.stet and src/ideal_run.stet)
 - Other submissions never change a submission's verdict, its usage, its `family` and `frozen` figures,
   or which tests it skips. Nor do its arrival time, the machine's cores and memory, or `--alone`. Load
   can change the `wall` line, and whether it "only looked slow".

@@ -203,6 +203,8 @@ fn Family.request(edit self, action: Action) -> Bool {
 fn Family.perform(edit self, code: Code, handle: Handle, action: Action) {
   claim if (old self).is_calling(handle) { @is_consistent() }
   claim @spare_timers() <= (old self).spare_timers() + 1
+
+  // A `print` changes nothing here. Only the meter keeps the output, and `request` has added it.
   claim @footprint()
     == if action is :print(_) {
       (old self).footprint()

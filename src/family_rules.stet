@@ -1,6 +1,10 @@
 // The terms that a family's claims use. None of this is built into the program.
 part of family
 
+// README.md's 4KiB. The claims don't use the code's `page_bytes`, so that a slip there fails a
+// proof.
+const promised_page_bytes = 4096
+
 pub spec fn Family.is_accounted_for(self) -> Bool {
   @is_metered()
     and @spare_timers() <= 0
@@ -14,9 +18,13 @@ spec fn Family.is_consistent(self) -> Bool {
 
 // The meter's peaks cover every live process and page.
 spec fn Family.is_metered(self) -> Bool {
-  @processes.count <= @meter.used.processes and @processes.pages * page_bytes <= @meter.used.memory
+  @processes.count <= @meter.used.processes
+    and @processes.pages * promised_page_bytes <= @meter.used.memory
 }
 
+// How many timers there are beyond one for each running or sleeping process. It's never above 0,
+// even in a frozen family, which is how `census` proves that no timer outlives the last process.
+// It's below 0 while a timer fires, after a refused call, and once cleanup has dropped the timers.
 spec fn Family.spare_timers(self) -> Int { @timers.size - @processes.running_or_sleeping() }
 
 // The count of running processes, and the queue of ready ones, agree with the table.
@@ -71,7 +79,7 @@ spec data Footprint { memory: Int, processes: Int, output: Int }
 
 spec fn Family.footprint(self) -> Footprint {
   Footprint {
-    memory: @processes.pages * 4096,
+    memory: @processes.pages * promised_page_bytes,
     processes: @processes.count,
     output: @meter.used.output,
   }
@@ -83,9 +91,13 @@ spec fn Family.first_slot(self) -> Int { @timers.peek()?.process.slot else -1 }
 // The footprint once the process in this slot has taken this action.
 spec fn Family.footprint_after(self, action: Action, slot: Int) -> Footprint {
   Footprint { memory, processes, output } = @footprint()
-  held = @processes.pages_in(slot) * 4096
+  held = @processes.pages_in(slot) * promised_page_bytes
   match action {
-    :allocate(pages) => Footprint { memory: memory + pages * 4096, processes, output }
+    :allocate(pages) => Footprint {
+      memory: memory + pages * promised_page_bytes,
+      processes,
+      output,
+    }
     :free => Footprint { memory: memory - held, processes, output }
     :print(bytes) => Footprint { memory, processes, output: output + bytes }
     :spawn(_) => Footprint { memory, processes: processes + 1, output }

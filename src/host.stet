@@ -1,6 +1,6 @@
 // The simulated machine, which shares its cores and memory among families. They take turns in
 // order, and each gets all the cores that it needs or none.
-import ./alone { plan_of, suite_of }
+import ./ideal_run { plan_of, suite_of }
 import ./job { Event, Job }
 import ./scorecard { Scorecard }
 import ./script { Script, SubmissionId, TestId }

@@ -1,5 +1,5 @@
 // A test that has started: its family, what the host owes it, and how long it has waited.
-import ./alone { Setup, Steps, setup_of }
+import ./ideal_run { Setup, Steps, setup_of }
 import ./code { Code }
 import ./family { Call, Census, Demand, Family, History, Terms }
 import ./meter { Breach, Meter }

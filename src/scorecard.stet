@@ -1,5 +1,5 @@
 // The tests that a submission has taken so far, what they add up to, and which comes next.
-import ./alone { Plan, Setup, is_over, plan_of, setup_of }
+import ./ideal_run { Plan, Setup, is_over, plan_of, setup_of }
 import ./family { Terms }
 import ./job { Delays, Outcome }
 import ./meter { SuiteTotal, SuiteTotals }

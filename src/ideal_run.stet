@@ -1,6 +1,7 @@
 // What a submission does when it never has to wait: its family takes one step after another, until
 // it's frozen or gone. There's no host here, so no wall clock and no other submission. Only claims
-// use this module, to say that a run on a busy host ends just as this one does.
+// use this module, to say that a run on a busy host ends just as this one does. `--alone` doesn't
+// use it: that drops the other submissions, by Script.keep_only, and runs the real host.
 import ./allowance { Allowance }
 import ./code { Code, ProgramId }
 import ./family { Census, Family, History, Terms }
@@ -68,6 +69,8 @@ spec fn suite_total_of(total: Amount?, spent: Int) -> SuiteTotal? {
   if 0 <= spent <= limit { SuiteTotal { limit, spent } } else { none }
 }
 
+// How many steps a family has taken. An Int in a spec type has no upper bound. A bare one in Job's
+// `steps` would have 64 bits, and each step would need a proof that it doesn't overflow.
 pub spec data Steps { count: Int }
 
 // The family after this many steps, or none if it stopped before that.
