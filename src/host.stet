@@ -215,7 +215,11 @@ inline fn Host.serve(edit self, id: SubmissionId) {
   proved require @is_in_hand(id)
 
   @free_cores -= @job(id).owed.cores
-  @clock.set_timer(id, @job(id).book())
+  span = @job(id).book()
+
+  // The timer is the job's only one, and is due just when the time that it has booked runs out.
+  prove @places(id) == 0 and @accounted_until(id) == @clock.time() + span
+  @clock.set_timer(id, span)
 }
 
 fn Host.fire(edit self, id: SubmissionId, observe: fn(LongTime, TestId, Event)) {
