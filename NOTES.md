@@ -45,6 +45,8 @@ None.
 - A test never "only looked slow" by `total-elapsed`, and a summary never says so at all.
 - A suite may have the same name as a program or a submission.
 - A script is refused if it has any of these:
+  - a second `machine` line or one below a submission, or a name with anything but ASCII letters,
+    digits, `_`, `-` and `.`
   - an unknown program or suite, or an empty loop or suite
   - two programs, suites or submissions of one name, or two tests of one name in a suite
   - a memory limit that isn't whole pages, or 0 for the processes limit, `n` or a program's amount

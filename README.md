@@ -1,11 +1,18 @@
 # verdicts
 
-Runs scripted interview submissions on one simulated machine, and tells each candidate truthfully
-why their program was stopped. Limits cover a submission's whole *family*: its first process and
-every descendant. A busy host delays a verdict, and never changes it.
+An interview service has to tell candidates truthfully why their programs were stopped. This command
+does that for simulated programs. You give it a script that describes a machine and some submissions,
+which compute, sleep, allocate, print and spawn. It runs them together under their limits, and prints
+a verdict for each, with the measurements behind it.
 
-Build it with `stet build -o tmp/verdicts`, and then:
+The limits cover a submission's whole *family*, which is its first process and every descendant. The
+machine that they share is the *host*. A busy host delays a verdict, and never changes it.
 
+## Running it
+
+Build the command, and run the example of seven candidates on a machine with two cores:
+
+    stet build -o tmp/verdicts
     tmp/verdicts examples/interview.txt               # every verdict
     tmp/verdicts examples/interview.txt --alone ana   # one submission, on an idle machine
     tmp/verdicts examples/interview.txt --trace       # each kernel event, and then the verdicts
@@ -33,13 +40,17 @@ These are two of the example's seven verdicts:
       frozen     3 processes, 0 pages, 2 timers
       left       0 processes, 0 pages, 0 timers
 
-`frozen` is what the family had when it was stopped, and `left` is what it had after cleanup.
+The `cpu` line is the processor time of the whole family. The `elapsed` line is the time that passed
+for it, leaving out its waits for the host, and `wall` is all the time from its arrival until it was
+gone. The `frozen` line is what it had when it was stopped, and `left` is what it had after cleanup.
 
 With no file, the script is read from standard input. The exit code is 0 whatever the verdicts, 1
 for a mistake in the script, 2 for a wrong option or an unreadable file, and 3 if the verdicts
 couldn't be written. A reader that goes away, as `head` does, ends it with 141.
 
-## Scripts
+## Writing a script
+
+This script is examples/first.txt:
 
     machine cores=4 memory=4GiB slice=10ms    # These two lines show the defaults.
     limits cpu=1s elapsed=5s memory=256MiB processes=32 output=1MiB cores=1
@@ -54,12 +65,13 @@ couldn't be written. A reader that goes away, as `head` does, ends it with 141.
     submit ana solve
     submit ben solve at=50ms cpu=0.5s         # Arrives later, with a limit of its own.
 
-`limits` applies to the submissions below it. Its `cores` is how many of a family's processes may
-run at once. Times are in `us`, `ms` or `s`, and sizes in `B`, `KiB`, `MiB` or `GiB`.
+With `tmp/verdicts examples/first.txt`, ana finishes, and ben's report begins:
 
-LF, CRLF and a lone CR each end one line, and any comment on it, in any mixture. A script with no
-submission is a mistake, whatever the options, though its other mistakes are reported first. Any
-script that's accepted gives all its verdicts, however much simulated time they take.
+    ben: stopped by the cpu limit of 500ms: the total reached 500.001ms
+
+A `limits` line applies to the submissions below it. Its `cores` is how many of a family's processes
+may run at once, and the machine's `slice` is the length of a turn on a core. Times are in `us`, `ms`
+or `s`, and sizes are in `B`, `KiB`, `MiB` or `GiB`.
 
 | In a program | What it does |
 |-|-|
@@ -76,20 +88,42 @@ script that's accepted gives all its verdicts, however much simulated time they 
 
 The six kernel calls, from `sleep` to `wait`, each cost 1us of processor time. Loops and exits are free.
 
+LF, CRLF and a lone CR each end one line, and any comment on it, in any mixture. A script with no
+submission is a mistake, whatever the options, though its other mistakes are reported first.
+NOTES.md lists the other mistakes, and finer rules such as who wins a tie.
+
+### Timed loops
+
 A process notes the time when it reaches `repeat for`, and looks again at each pass's `end`. It goes
 on below once the whole length has passed, so there's always one pass, and only a limit cuts one short.
 
-    repeat for 900ms    # Makes 129 passes, which take 903ms.
-      compute 7ms
+    program search
+      repeat for 900ms
+        compute 7ms
+      end
     end
+
+    submit ana search
+
+That loop makes 129 passes, so the report from `tmp/verdicts examples/timed_loop.txt` begins:
+
+    ana: finished within its limits
+      cpu        903ms of 1s
 
 Time passes while the process sleeps, waits or queues behind its own family, and not while the family
 waits for the host. A process only reaches a line while it's running, so after it's spawned or wakes,
-that's when its next turn begins. A step that ends just as its turn does still takes it onward.
+that's when its next turn begins. A step that ends just as its turn does still takes it through every
+loop line up to the next step, so a `repeat for` there notes the time before the process queues.
 
-## Suites
+### Suites
 
 A suite runs a submission on several tests, in order, each as a fresh family.
+
+    program solve
+      repeat n
+        compute 2ms
+      end
+    end
 
     suite graphs total-cpu=10ms total-elapsed=1s    # Either total may be left out.
       test small n=3
@@ -102,20 +136,35 @@ A suite runs a submission on several tests, in order, each as a fresh family.
 The totals limit the sums of the time of every test so far, running or stopped, and stop the running
 test as its own limits do. The rest still run after a stopped test, unless a sum is over its total,
 whichever limit was named. Each test arrives when the one before is gone, keeps no memory or turn
-from it, and waits for memory and cores as a submission does. The report begins with a summary:
+from it, and waits for memory and cores as a submission does.
+
+The report from `tmp/verdicts examples/suite.txt` begins with a summary:
 
     cai: 1 finished, 1 stopped, 1 skipped; first stopped in large by the total-cpu limit
-      cpu        10.002ms of 10ms
-      elapsed    5.003ms of 1s
-      wall       5.033ms = 5.003ms elapsed + 30us cleanup
+      cpu        10.001ms of 10ms
+      elapsed    10.001ms of 1s
+      wall       10.011ms = 10.001ms elapsed + 10us cleanup
 
 Each test then has its own report, under a name such as `cai/large`, or the line `cai/huge: skipped`.
 `--trace` uses those names too, and `--alone cai` runs the whole suite.
 
 ## The trace
 
-`--trace` shows how many cores a family holds at every moment, so anyone can check its charge. This
-one held one core for 1us and two for 5ms, and is charged 10.001ms:
+`--trace` shows how many cores a family holds at every moment, so anyone can check its charge.
+
+    program solve
+      spawn worker
+      compute 5ms
+    end
+
+    program worker
+      compute 5ms
+    end
+
+    submit ana solve cores=2
+
+That family is charged 10.001ms. `tmp/verdicts examples/trace.txt --trace` shows that it held one core
+for 1us and two for 5ms:
 
     0.000000 ana: started
     0.000000 ana: needs 1 core
@@ -133,6 +182,16 @@ every other rise or fall, down to `now has 0 cores` when nothing is left running
 after that moment's lines about the family's processes, and only if the moment ends with another
 number than it began with.
 
+## How long a run takes
+
+Any script that's accepted gives all its verdicts, however much simulated time they take. But real
+time grows with the number of kernel calls and slices, and no verdict is printed until the whole run
+is over. Decades of sleep are instant, since the clock jumps over them. Decades of computing, if the
+limits allow them, are around a hundred billion slices of 10ms, and hold up every verdict.
+
+A limit check takes constant time, and finding the next timer takes logarithmic time. Deeper loops add
+nothing, but for a logarithmic search of timed loops that end together.
+
 ## How it stays fair
 
 Each family has its own clock (src/family.stet). It asks the host (src/host.stet) for some cores for
@@ -142,102 +201,62 @@ one freezes the family at once, and the host then removes its processes one at a
 submission's scorecard (src/scorecard.stet) adds up its tests, and tells the next one only the two sums.
 
 The wait that never counts as elapsed time is for the host's cores or memory. Queuing behind the
-family's own processes does count. They take turns of one `slice` on the family's clock, so `slice`
-can change a verdict. An exit needs only one of the family's own cores, and until it has one, the
-process keeps its memory and its place. At one moment, families that are under way ask for
-the host's cores before new arrivals do, whatever the order of their `submit` lines.
-
-Limit checks take constant time, and finding the next timer takes logarithmic time. A kernel call
-takes about 30 ns to simulate. A fork bomb of a million processes takes 0.4 s and 170 MB, and
-100,000 submissions that each compute for a second take 2 s. A run takes longer with more calls and
-more slices. Deeper loops add nothing, but for a logarithmic search of timed loops that end together
-(src/timing.stet). A million short tests take 3 s and about 400 MB.
+family's own processes does count, even on an idle machine. They take turns of one `slice` on the
+family's clock, so `slice` can change a verdict. An exit needs only one of the family's own cores,
+and until it has one, the process keeps its memory and its place. At one moment, families that are
+under way ask for the host's cores before new arrivals do, whatever the order of their `submit` lines.
 
 ## What's proved
 
-These rules hold for every script. What's said of a submission holds for each test of a suite, and
-"a time limit" includes the suite's totals. They all rely on four things that are only tested:
-- The script is read correctly.
-- Each process follows its program, and computes and sleeps for as long as that says.
-- The verdicts and figures are put into the right words.
-- The run finishes, and doesn't panic or hang.
+`stet prove` proves these promises for every script. What's said of a submission holds for each test
+of a suite, and "a time limit" includes the suite's totals. They all rely on four things that are only
+tested: that the script is read correctly, that each process follows its program and computes and
+sleeps for as long as that says, that the verdicts and figures are put into the right words, and that
+the run finishes without a panic or a hang.
 
-**Load** (src/host.stet, src/job.stet and src/ideal_run.stet)
-- Other submissions never change a submission's verdict, its usage, its `family` and `frozen` figures,
-  or which tests it skips. Nor do its arrival time, the machine's cores and memory, or `--alone`. Load
-  can change the `wall` line, and whether it "only looked slow".
-- That proof compares scripts with the same slice and the same programs, numbered alike and on the same
-  lines. Adding someone else's program, or a line above a program, is only tested.
-- Waiting for the host's cores or memory never counts as elapsed time. Waiting behind the family's own
-  processes does count, even on an idle machine.
-- Wall time is exactly the elapsed time, plus the waits for the host, plus the cleanup.
-
-**Totals** (src/family.stet and src/family_rules.stet)
-- A family is charged one core for each running process, and runs as many of its ready processes as
-  its `cores` allows. A family that finishes has been charged just what its processes used between
-  them, however early they exited.
-- Each call changes the family's memory, processes and output by just its own amount, whichever
-  descendant makes it, and nothing else changes them before cleanup. Memory and processes equal
-  what a walk of the live processes would find, and the peaks are the most that those have been.
-- A process's memory only changes by its own `allocate`, `free` or exit, until cleanup.
-- A call is refused exactly when it would take one of those totals over its limit. It then changes
-  none of them, and the verdict has that call, that limit and that total.
-- A time limit is reported exactly when a charge takes the total past it. If several are passed in
-  one microsecond, the one that ran out first is named. No call is made after that.
-- A family passes its elapsed limit by at most 1us, and its cpu limit by at most 1us for each core
-  that it's allowed. The same goes for a suite's totals.
-
-**Suites** (src/scorecard.stet and src/host.stet)
-- A test's verdict and charges depend on the earlier tests only through the sums that have a total.
-- No test starts once a sum is over its total, and none is called finished if it took a sum over.
-- A verdict that names a total has the suite's figure for it, and the sum of the tests so far.
-- A test arrives at the moment that the one before is gone, and never starts while any of it is left.
-
-**Timed loops** (src/timing.stet)
-- The check at a loop's `end` calls for another pass exactly when less than the length has passed since
-  the noted time. If it ends several timed loops at once, each one's length has passed.
-- Starting or ending an inner loop never changes the time that was noted for a loop around it.
-- Only the check and the notes are proved. That a process notes and checks the time at the right lines
-  and moments, and then goes where the check says, is only tested.
-
-**Cleanup**
-- A family's verdict and charges stay as they were when it was frozen.
-- Every submission ends with no processes, no pages and no timers on its clock. The `frozen` and
-  `left` figures count every one that the family has.
-
-**Reports** (src/report.stet)
-- A submission is only called stopped if it went over the limit that's named, or made a call that would.
-- It "only looked slow" exactly when it finished, and waiting for the host took its wall time over its
-  elapsed limit.
-- A summary's times are exactly the sums of its tests', and it counts each test once, by its verdict.
-- The parts of the `wall` line add up.
+- **Load changes nothing that's charged.** Other submissions never change a verdict, its usage, its
+  `family` and `frozen` figures, or which tests are skipped. Nor do the arrival time, the machine's
+  cores and memory, or `--alone`. Load can change `wall`, and whether it "only looked slow". The proof
+  compares scripts with the same slice and the same programs, numbered alike and on the same lines, so
+  adding someone else's program, or a line above a program, is only tested.
+- **Waiting for the host is never elapsed time,** though waiting behind the family's own processes
+  is. Wall time is exactly the elapsed time, plus the waits for the host, plus the cleanup.
+- **Every descendant counts.** A family runs as many ready processes as it may, and is charged a core
+  for each. If it finishes, it has paid just what its processes used, however early they exited. Until
+  cleanup, its memory, processes and output change only by each call's own amount, and no process
+  changes another's memory. Its totals of memory and processes equal what a walk of the live ones would
+  find, and the peaks are the most that those have been.
+- **A verdict names the first limit that was crossed.** A call is refused exactly when it would pass a
+  limit. It then changes no total, and the verdict has that call, that limit and the total that it
+  asked for. A time limit is reported exactly when it's passed, by at most 1us, or for processor time
+  1us for each core that the family is allowed. The one that ran out first is named, even within a
+  microsecond, and no call is made after it.
+- **Nothing outlives a family.** Its verdict and charges stay as they were when it was frozen. It ends
+  with no processes, no pages and no timers on its clock, and `frozen` and `left` miss none.
+- **A suite keeps to its totals.** A test's verdict and charges depend on the earlier tests only
+  through the sums that have a total. It arrives just as all of the one before is gone, never starts
+  once a sum is over its total, and isn't called finished if it took one over. A verdict that names a
+  total has its figure and the true sum. A summary's times are the sums of its tests', and it counts
+  each test once, by its verdict.
+- **The host is blamed only for its own delays.** A submission "only looked slow" exactly when it
+  finished, and waiting for the host took its wall time over its elapsed limit.
+- **A timed loop's check is exact.** It calls for another pass exactly when less than the length has
+  passed since the noted time, and ends no outer loop early. An inner loop never changes an outer
+  one's note. That a process notes and checks the time at the right lines and moments, and then goes
+  where the check says, is only tested.
 
 ## What's only tested or checked
 
-- That a process follows its program, how long each run and sleep lasts, the order of events, and
-  who gets a core or memory next, are compared with a plain model that ticks every microsecond, on
-  3,000 random scripts and 2,000 more with suites. Those also test `repeat n`, and that a test's
-  limits override its submission's. Timed loops are compared on another 3,000, and on 1,000 nests up
-  to 40 deep.
-- Every word of a report is compared with one made from that model, on 1,000 scripts and 1,000 with
-  suites, including which test a summary says was stopped first. The two share the spelling of
-  amounts, which is tested by reading it back.
-- Each submission of 1,000 small scripts, and of 200 crowds of up to 200 with limits of seconds, is
-  rerun from a script that has no other submission. Another test adds a program that renumbers the
-  lines and programs of those 1,000. Suites are rerun alone too, and so is each of their tests, with
-  just what the earlier ones left of the totals. So are 1,000 scripts with timed loops.
-- Constant time isn't proved. test/constant_time.sh counts the instructions that each kind of call,
-  an exit and a removal take, in families of 1,024 and of 16,384. They may grow by 5%, or by 25%
-  where every process has a timer. It also compares loops 20 and 500 deep. It's skipped without
-  Valgrind. test/scale.sh runs families of a million, loops 300,000 deep and a suite of 200,000
-  tests, under a timeout.
-- That a family's cores in the trace add up to its charge is tested from the trace's words, on 1,000
-  scripts and 20 crowds. On another 1,000, they're compared with the model's in every microsecond.
-- That a long run gives every verdict, with exact figures, is tested on queues and suites that last
-  over 2^64 microseconds. The host's clock has 128 bits, but it isn't proved never to overflow.
-- Line ends are tested in random mixtures on 300 scripts, and the reasons for refusing an amount on
-  random ones in every place and unit. The rest of reading scripts and wording the trace is tested by
-  examples.
+`stet test --scripts` tests the rest, mostly on random scripts.
+
+- What processes do, who gets a core or memory next, and every word of a report are compared with a
+  plain model that ticks every microsecond. The two share the spelling of amounts, which is tested by
+  reading it back.
+- That the trace adds up to the charge is only tested, as are its words and the reading of scripts.
+- Constant time isn't proved. test/constant_time.sh counts instructions in small and large families,
+  and in shallow and deep loops, but is skipped without Valgrind. test/scale.sh runs huge scripts.
+- Runs of over 2^64 microseconds are tested. The host's clock has 128 bits, but it isn't proved never
+  to overflow.
 - Each `end` of a timed loop checks that the process has a note of its start, and none left over from
   the loops inside it.
 - Every run checks that the host never lends more cores or memory than it has, and gets them all back.
