@@ -9,15 +9,10 @@ pub type SuiteId = Size
 
 pub data Test { name: Text, line: Size, n: Positive = 1, overrides: List<Override> = [] }
 
-pub data Suite {
-  name: Text,
-  total_cpu: Amount? = none,
-  total_elapsed: Amount? = none,
-  tests: List<Test> = [],
-}
+pub data Suite { total_cpu: Amount? = none, total_elapsed: Amount? = none, tests: List<Test> = [] }
 
 // A submission with no suite runs as if it had this one.
-pub const single_run = Suite { name: "", tests: [Test { name: "", line: 0 }] }
+pub const single_run = Suite { tests: [Test { name: "", line: 0 }] }
 
 pub fn Test.allowance(self, submitted: Allowance) -> Allowance {
   var allowance = submitted
@@ -40,7 +35,7 @@ pub fn SuiteReader.mention(edit self, line: Line, name: Str) -> SuiteId {
 
 pub fn SuiteReader.begin_suite(edit self, line: Line, name: Str) {
   id = @suites.begin_definition(line, name)
-  var suite = Suite { name }
+  var suite = Suite {}
   for (key, value) in line.settings(2) {
     match key {
       "total-cpu" => suite.total_cpu = line.amount(value, :microseconds)
