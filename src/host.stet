@@ -80,8 +80,8 @@ pub fn run(script: Script, observe: fn(LongTime, TestId, Event)) -> List<Scoreca
   loop {
     host.admit(observe)
     host.grant_cores(observe)
-    if not host.clock.advance(host.not_started.peek()?.time) { break }
-    while host.clock.pop_due_timer() is some(id) { host.fire(id, observe) }
+    if not host.advance_clock() { break }
+    while host.pop_due_timer() is some(id) { host.fire(id, observe) }
   }
 
   if host.free_cores != script.machine.cores or host.free_memory != script.machine.memory {
@@ -133,6 +133,15 @@ fn Host.new(script: read Script) -> Host {
 }
 
 fn Host.job(self, id: SubmissionId) -> edit Job { @jobs[id] else panic("the job is under way") }
+
+// Returns false if nothing is left to happen.
+fn Host.advance_clock(edit self) -> Bool { @clock.advance(@not_started.peek()?.time) }
+
+fn Host.pop_due_timer(edit self) -> SubmissionId? {
+  claim if result is some(id) { @is_in_hand(id) }
+
+  @clock.pop_due_timer()
+}
 
 // Adds a submission's next test to the arrivals, unless it has no more to run.
 fn Host.await_next_test(edit self, id: SubmissionId, time: LongTime) {

@@ -47,6 +47,14 @@ pub fn WallClock.pop_due_timer(edit self) -> SubmissionId? {
 // Moves on to the next timer, or to `arrival` if that's sooner and still to come. Returns false if
 // there's neither.
 pub fn WallClock.advance(edit self, arrival: LongTime?) -> Bool {
+  // A new epoch neither adds nor loses a timer, and never changes when one is due.
+  claim every id: SubmissionId {
+    @pending().count(timer => timer.submission == id)
+      == (old self).pending().count(timer => timer.submission == id)
+  }
+
+  claim every timer in @pending() { (old self).has_timer(timer.submission, @due_time(timer)) }
+
   @since_epoch = @next_moment(arrival) else return false
   if @since_epoch > max_amount { @start_epoch() }
   true
