@@ -204,7 +204,12 @@ fn Host.grant_cores(edit self, observe: fn(LongTime, TestId, Event)) {
 //
 // `held` is how many cores the job had until this moment, and only matters to the trace. Its next
 // timer is at a later moment, so each has at most one change to report.
-fn Host.schedule(edit self, id: SubmissionId, held: Size, observe: fn(LongTime, TestId, Event)) {
+inline fn Host.schedule(
+  edit self,
+  id: SubmissionId,
+  held: Size,
+  observe: fn(LongTime, TestId, Event),
+) {
   proved require @is_in_hand(id)
 
   job = @job(id)
